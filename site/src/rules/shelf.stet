@@ -45,6 +45,7 @@ pub fn Shelf.leverage_of(self, weight: Specks, x: F64) -> F64 {
 }
 
 pub fn Shelf.is_tipped(self) -> Bool { @tilt > 0.0 }
+pub fn Shelf.is_swinging(self) -> Bool { 0.0 < @tilt < full_tilt }
 pub fn Shelf.is_level(self) -> Bool { not @is_broken and not @is_tipped() }
 
 // The way that things slide, if they do.

@@ -1,0 +1,108 @@
+// How the newt and everything else in the cupboard stand, slide, fall and land.
+import ./gap { footing }
+import ./shelf { Shelf }
+import ./space { cupboard_width, floor_y, tick_seconds }
+
+pub const rim_y = floor_y - 180.0
+pub const tank_bottom_y = floor_y - 22.0
+
+// Speeds are in millimeters a second. Gravity is weak so that the eye can follow a fall.
+const gravity = 2400.0
+const air_drag = 4.0
+const slide_speed = 380.0
+const sink_speed = 170.0
+const wall_margin = 25.0
+
+// The short end of a board rises by up to this much in a tick, and mustn't slip past what's
+// falling.
+const swing_margin = 5.0
+
+pub data Tank { left: F64, right: F64 }
+
+// The longest newt that gets past the rim.
+pub fn Tank.fits(self) -> Int { (@right - @left).to_int_clamped() }
+
+// A body is in just one place, so its weight can't be on two shelves at once.
+pub type Place = shelf(Int) | air | floor | rim | water
+
+// x and y are the middle of its underside.
+pub data Body { x: F64, y: F64, place: Place, speed_x: F64 = 0.0, speed_y: F64 = 0.0 }
+
+pub fn Body.is_on(self, shelf: Int) -> Bool { @place == :shelf(shelf) }
+
+pub fn Body.has_left_cupboard(self) -> Bool { @place is :floor | :rim | :water }
+
+pub fn Body.is_standing(self, shelves: [Shelf]) -> Bool {
+  @place is :shelf(index) and shelves[index].is_level()
+}
+
+// Moves for one tick. `length` is 0 for anything but the newt, since nothing else bridges a gap.
+pub fn Body.advance(edit self, shelves: [Shelf], tank: Tank, length: Int) {
+  claim if old @has_left_cupboard() { @place == old @place }
+  claim if old @place is :shelf(_) { not @has_left_cupboard() }
+
+  match @place {
+    :shelf(index) if shelves[index].is_broken => @place = :air
+    :shelf(index) if shelves[index].is_tipped() => @slide(shelves[index])
+    :shelf(_) => @step(shelves, length)
+    :air => @fall(shelves, tank, length)
+    :water => @y = min(@y + sink_speed * tick_seconds, tank_bottom_y)
+    :floor | :rim => return
+  }
+}
+
+// On the level, a body only moves in a tick in which it's given a speed.
+fn Body.step(edit self, shelves: [Shelf], length: Int) {
+  @drift()
+  if footing(shelves, @x, @y, length) is some(index) {
+    @land(:shelf(index), @y)
+  } else {
+    @place = :air
+  }
+}
+
+fn Body.slide(edit self, shelf: Shelf) {
+  if shelf.downhill() is some(side) and not shelf.is_swinging() {
+    @speed_x = side.sign * slide_speed
+    @drift()
+    if not shelf.spans(@x) { @place = :air }
+  }
+
+  @y = shelf.surface_at(@x)
+}
+
+fn Body.fall(edit self, shelves: [Shelf], tank: Tank, length: Int) {
+  (from_x, from_y) = (@x, @y)
+  @speed_x *= 1.0 - air_drag * tick_seconds
+  @speed_y += gravity * tick_seconds
+  @drift()
+  @y += @speed_y * tick_seconds
+
+  for index, shelf in shelves {
+    margin = if shelf.is_tipped() { swing_margin } else { 0.0 }
+    surface = shelf.surface_at(@x)
+    if from_y >= shelf.surface_at(from_x) + margin or @y < surface { continue }
+    if shelf.spans(@x) { return @land(:shelf(index), surface) }
+    if footing(shelves, @x, surface, length) is some(nearer) {
+      return @land(:shelf(nearer), surface)
+    }
+  }
+
+  if @y >= rim_y { @drop_past_rim(tank, length) }
+}
+
+// Below the rim it drops straight, so nothing gets into the tank through the glass.
+fn Body.drop_past_rim(edit self, tank: Tank, length: Int) {
+  @speed_x = 0.0
+  if tank.left <= @x <= tank.right {
+    @land(if length <= tank.fits() { :water } else { :rim }, rim_y)
+  } else if @y >= floor_y {
+    @land(:floor, floor_y)
+  }
+}
+
+fn Body.drift(edit self) {
+  @x = (@x + @speed_x * tick_seconds).clamp(wall_margin, cupboard_width - wall_margin)
+}
+
+fn Body.land(edit self, place: Place, y: F64) { self = Body { x: @x, y, place } }

@@ -1,0 +1,40 @@
+import ./shelf { Pivot }
+
+const tank = Tank { left: 100.0, right: 400.0 }
+
+fn dropped(x: F64, shelves: [Shelf], length: Int) -> Body {
+  var body = Body { x, y: 0.0, place: :air }
+  for _ in 0..600 { body.advance(shelves, tank, length) }
+  body
+}
+
+test "a body lands on the highest shelf in its way, however fast it's going" {
+  y = F64(each(1..=4)) * 200.0
+  body = dropped(500.0, [Shelf(0.0, 800.0, 900.0, 500), Shelf(400.0, 600.0, y, 500)], 0)
+  expect body == Body { x: 500.0, y, place: :shelf(1) }
+}
+
+test "a long newt who falls on a gap lands astride it" {
+  shelves = [Shelf(0.0, 200.0, 200.0, 500), Shelf(290.0, 800.0, 200.0, 500)]
+  expect dropped(280.0, shelves, 181).place == :shelf(1)
+  expect dropped(280.0, shelves, 180).place == :water
+}
+
+test "the tank takes a newt as long as itself, and no longer" {
+  expect dropped(250.0, [], 300).place == :water
+  expect dropped(250.0, [], 301).place == :rim
+  expect dropped(401.0, [], 100).place == :floor
+}
+
+test "nothing drifts into the tank through its side" {
+  var body = Body { x: 410.0, y: rim_y, place: :air, speed_x: -300.0 }
+  for _ in 0..120 { body.advance([], tank, 100) }
+  expect body.place == :floor
+}
+
+test "what lands on a tipped board slides off its low end" {
+  var board = Shelf(400.0, 700.0, 200.0, 900, pivot: Pivot { x: 600.0, dips: :left, balances: 1 })
+  expect dropped(650.0, [board], 100).place == :shelf(0)
+  for _ in 0..60 { board.bear(0, 2.0) }
+  expect dropped(650.0, [board], 100).place == :water
+}
