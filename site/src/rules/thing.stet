@@ -1,0 +1,77 @@
+// The jars, books, irons and cushions that stand on the shelves.
+import ./body { Body, Tank }
+import ./measures { Grams, Specks, specks }
+import ./shelf { Shelf }
+
+pub table Kind | width: F64 {
+  jar          | 56.0
+  book         | 96.0
+  iron         | 72.0
+  cushion      | 170.0
+}
+
+// How far back on its shelf a thing stands. The newt walks down the middle, and passes whatever is
+// at the back. A far jar and a near one are a pair, with room between them for a newt who `fits`.
+pub type Lane = back | middle | far(fits: Int) | near(fits: Int)
+
+pub type Thing {
+  pub readonly kind: Kind,
+  pub readonly grams: Grams,
+  pub readonly lane: Lane,
+  pub readonly body: Body,
+  pub readonly is_broken: Bool = false,
+}
+
+pub fn Thing.new(kind: Kind, grams: Grams, lane: Lane, body: Body) -> Thing {
+  Thing { kind, grams, lane, body }
+}
+
+// A broken jar weighs the same as it did, since its pieces lie where it fell.
+pub fn Thing.weight(self) -> Specks { specks(@grams) }
+
+pub fn Thing.is_in_way_of(self, length: Int) -> Bool {
+  if @is_broken { return false }
+  match @lane {
+    :back => false
+    :middle => true
+    :far(fits) | :near(fits) => length > fits
+  }
+}
+
+pub fn Thing.shove(edit self, speed: F64) { @body.speed_x = speed }
+
+// Moves for one tick. A jar breaks when it lands, unless that's on a cushion or in the water.
+pub fn Thing.advance(edit self, shelves: [Shelf], tank: Tank, cushions: [Body]) {
+  claim @kind == old @kind and @grams == old @grams
+  claim if old @is_broken { @is_broken }
+  claim if old @body.place != :air { @is_broken == old @is_broken }
+
+  was_falling = @body.place == :air
+  @body.advance(shelves, tank, 0)
+  has_hit = was_falling and @body.place is :shelf(_) | :floor
+  if @kind == :jar and has_hit and not is_cushioned(@body, cushions) { @is_broken = true }
+}
+
+pub fn cushions_among(things: [Thing]) -> List<Body> {
+  things.filter(thing => thing.kind == :cushion).map(thing => thing.body)
+}
+
+pub fn is_cushioned(body: Body, cushions: [Body]) -> Bool {
+  reach = Kind.cushion.width / 2.0
+  cushions.any(cushion => cushion.y == body.y and cushion.x.is_near(body.x, reach))
+}
+
+pub data Tally { whole: Int = 0, broken: Int = 0 }
+
+pub fn tally(things: [Thing]) -> Tally {
+  claim result.whole + result.broken == things.count(thing => thing.kind == :jar)
+  claim result.broken == things.count(thing => thing.kind == :jar and thing.is_broken)
+
+  var jars = Tally {}
+  for thing in things {
+    if thing.kind != :jar { continue }
+    if thing.is_broken { jars.broken += 1 } else { jars.whole += 1 }
+  }
+
+  jars
+}
