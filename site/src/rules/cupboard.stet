@@ -1,0 +1,111 @@
+// The whole game. Its fields are read-only outside this file, so `tick` is the only way that it
+// changes, and the claims there cover every game that can be played.
+import ./body { Tank }
+import ./measures { Specks }
+import ./newt { Newt }
+import ./shelf { Shelf }
+import ./thing { Tally, Thing, cushions_among, tally }
+import ./walker { Walker }
+
+pub type Ending = splash | wedged | missed
+
+pub type Cupboard {
+  pub readonly newt: Newt,
+  pub readonly walker: Walker,
+  pub readonly shelves: List<Shelf>,
+  pub readonly things: List<Thing>,
+  pub readonly tank: Tank,
+  pub readonly ticks: Int = 0,
+}
+
+pub fn Cupboard.new(walker: Walker, shelves: [Shelf], things: [Thing], tank: Tank) -> Cupboard {
+  Cupboard { newt: Newt(), walker, shelves, things, tank }
+}
+
+pub fn Cupboard.tick(edit self, is_charmed: Bool) {
+  // The newt never shrinks, and only the charm makes him grow.
+  claim @newt.length >= old @newt.length
+  claim if not is_charmed { @newt.length == old @newt.length }
+
+  // A shelf breaks when its load exceeds its marked strength, and at no other time.
+  claim @shelves.size == old @shelves.size
+  claim every i in 0..@shelves.size { @shelves[i].strength == (old @shelves)[i].strength }
+  claim every i in 0..@shelves.size {
+    @shelves[i].is_broken
+      == ((old @shelves)[i].is_broken or (old self).load_on(i) > @shelves[i].strength * 10_000)
+  }
+
+  // No jar appears, vanishes or mends, and none breaks without a fall.
+  claim @things.size == old @things.size
+  claim every i in 0..@things.size { may_become((old @things)[i], @things[i]) }
+
+  @strain_shelves()
+  @newt.grow(is_charmed and not @walker.body.has_left_cupboard())
+  @walker.advance(@newt, edit @things, @shelves, @tank)
+  cushions = cushions_among(@things)
+  for edit thing in @things { thing.advance(@shelves, @tank, cushions) }
+  @ticks += 1
+}
+
+spec fn may_become(before: Thing, after: Thing) -> Bool {
+  is_same = after.kind == before.kind and after.grams == before.grams
+  has_just_broken = after.is_broken and before.body.place == :air
+  is_same and (after.is_broken == before.is_broken or has_just_broken)
+}
+
+fn Cupboard.strain_shelves(edit self) {
+  for index in 0..@shelves.size {
+    (load, leverage) = (@load_on(index), @leverage_on(index))
+    @shelves[index].bear(load, leverage)
+  }
+}
+
+// The weight of all that's on a shelf, whether it began there or fell there.
+pub fn Cupboard.load_on(self, shelf: Int) -> Specks {
+  of_newt = if @walker.body.is_on(shelf) { @newt.weight() } else { 0 }
+  of_newt + @things.sum(thing => if thing.body.is_on(shelf) { thing.weight() } else { 0 })
+}
+
+pub fn Cupboard.leverage_on(self, shelf: Int) -> F64 {
+  weight = if @walker.body.is_on(shelf) { @newt.weight() } else { 0 }
+  @shelves[shelf].leverage_of(weight, @walker.body.x) + @leverage_of_things(shelf)
+}
+
+pub fn Cupboard.leverage_of_things(self, shelf: Int) -> F64 {
+  var total = 0.0
+  for thing in @things {
+    if thing.body.is_on(shelf) {
+      total += @shelves[shelf].leverage_of(thing.weight(), thing.body.x)
+    }
+  }
+
+  total
+}
+
+pub fn Cupboard.jars(self) -> Tally { tally(@things) }
+
+// A game isn't over until all that he knocked loose has come to rest, so that no jar is counted as
+// whole on its way down.
+pub fn Cupboard.ending(self) -> Ending? {
+  claim if result is not none {
+    every thing in @things { thing.body.place != :air }
+  }
+
+  claim if result == :splash { @walker.body.place == :water }
+
+  ending: Ending = match @walker.body.place {
+    :water => :splash
+    :rim => :wedged
+    :floor => :missed
+    :shelf(_) | :air => return none
+  }
+
+  if @things.all(thing => @is_at_rest(thing)) { ending } else { none }
+}
+
+fn Cupboard.is_at_rest(self, thing: Thing) -> Bool {
+  :shelf(index) = thing.body.place else return thing.body.has_left_cupboard()
+  var strained = copy @shelves[index]
+  strained.bear(@load_on(index), @leverage_on(index))
+  strained.is_level()
+}

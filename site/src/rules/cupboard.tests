@@ -1,0 +1,92 @@
+import ./fittings { Fittings }
+import ./shelf { Pivot }
+
+const far_tank = Tank { left: 500.0, right: 800.0 }
+
+// Plays for some seconds, with the charm held for as long as he's shorter than `length`.
+fn play(edit game: Cupboard, seconds: Int, length: Int = 0) {
+  for _ in 0..seconds * 120 { game.tick(game.newt.length < length) }
+}
+
+test "a shelf carries the newt and its jars together" {
+  var room = Fittings()
+  room.plank(0, 0.0, 800.0, 1000)
+  room.jars(0, [100.0, 700.0])
+  var game = room.finish(300.0, :right, far_tank)
+  play(edit game, 10, length: 200)
+  expect game.load_on(0) == 10_000_000 and not game.shelves[0].is_broken
+  play(edit game, 3, length: 201)
+  expect game.shelves[0].is_broken and game.load_on(0) == 0
+  expect game.jars() == Tally { whole: 1, broken: 1 }
+}
+
+test "what falls adds its weight to the shelf below, even in pieces" {
+  var room = Fittings()
+  room.plank(0, 0.0, 800.0, 500)
+  room.oak(1, 0.0, 800.0)
+  room.jars(0, [100.0])
+  room.put(:book, 0, 700.0, 300)
+  room.jars(1, [400.0])
+  var game = room.finish(300.0, :right, far_tank)
+  expect game.load_on(1) == 1_000_000
+  play(edit game, 2, length: 110)
+  expect game.load_on(1) == 1_000_000 + 1_000_000 + 3_000_000 + 1_331_000
+}
+
+test "he pushes a thing only once he outweighs it, and never through the wall" {
+  var room = Fittings()
+  room.oak(0, 0.0, 800.0)
+  room.put(:iron, 0, 600.0, 800)
+  var game = room.finish(100.0, :right, far_tank)
+  play(edit game, 20, length: 200)
+  expect game.things[0].body.x == 600.0 and game.walker.body.x < 600.0
+  play(edit game, 30, length: 201)
+  expect game.things[0].body.x.is_near(764.0, 1.0)
+}
+
+test "things that touch have to be pushed together" {
+  var room = Fittings()
+  room.oak(0, 0.0, 800.0)
+  room.put(:iron, 0, 600.0, 60)
+  room.put(:iron, 0, 300.0, 60)
+  var game = room.finish(100.0, :right, far_tank)
+  play(edit game, 20)
+  expect game.things[0].body.x == 600.0 and game.things[1].body.x.is_near(528.0, 1.0)
+  play(edit game, 20, length: 110)
+  expect game.things[0].body.x.is_near(764.0, 1.0)
+}
+
+test "he slips between two jars if he fits, and otherwise shoves them off" {
+  (length, broken) = each((130, 0), (131, 2))
+  var room = Fittings()
+  room.oak(0, 0.0, 450.0)
+  room.jar_pair(0, 400.0, 130)
+  var game = room.finish(60.0, :right, Tank { left: 0.0, right: 300.0 })
+  play(edit game, 10, length: length)
+  expect game.ending() == :missed
+  expect game.jars() == Tally { whole: 2 - broken, broken }
+}
+
+test "a game doesn't end while a jar is still falling" {
+  var room = Fittings()
+  room.plank(0, 0.0, 800.0, 150)
+  room.jars(0, [100.0])
+  var game = room.finish(600.0, :right, far_tank)
+  while game.walker.body.place != :water { game.tick(false) }
+  expect game.ending() is none and game.jars() == Tally { whole: 1 }
+  play(edit game, 1, length: 400)
+  expect game.ending() == :splash and game.jars() == Tally { broken: 1 }
+  expect game.newt.length == 100
+}
+
+test "a light newt walks over a seesaw, and a heavy one rides it down" {
+  var room = Fittings()
+  room.oak(0, 0.0, 200.0)
+  room.seesaw(0, 200.0, 520.0, Pivot { x: 290.0, dips: :right, balances: 200 })
+  room.oak(0, 520.0, 800.0)
+  var game = room.finish(100.0, :right, far_tank)
+  play(edit game, 20, length: 125)
+  expect game.shelves[1].is_level()
+  play(edit game, 20, length: 127)
+  expect game.shelves[1].is_tipped() and game.ending() == :splash
+}

@@ -1,0 +1,96 @@
+// The newt's own mind, such as it is. He walks until something stops him, and then turns round.
+import ./body { Body, Tank }
+import ./measures { Specks }
+import ./newt { Newt }
+import ./shelf { Shelf }
+import ./space { Side, cupboard_width }
+import ./thing { Thing }
+
+// Speeds are in millimeters a second.
+const walking_speed = 135.0
+const pushing_speed = 95.0
+pub const ticks_to_turn = 40
+
+// When he turns, `too_heavy` is the weight that he couldn't push, or none at a wall.
+pub type Gait = walking | pushing | turning(ticks_left: Int, too_heavy: Specks?)
+
+pub data Walker { body: Body, facing: Side, gait: Gait = :walking }
+
+pub fn Walker.advance(
+  edit self,
+  newt: Newt,
+  edit things: List<Thing>,
+  shelves: [Shelf],
+  tank: Tank,
+) {
+  if @body.is_standing(shelves) {
+    @amble(newt, edit things, shelves)
+  } else {
+    @gait = :walking
+    if @body.place is :shelf(index) { @facing = shelves[index].downhill() else @facing }
+  }
+
+  @body.advance(shelves, tank, newt.length)
+}
+
+fn Walker.amble(edit self, newt: Newt, edit things: List<Thing>, shelves: [Shelf]) {
+  if @gait is :turning(ticks_left, too_heavy) and ticks_left > 0 {
+    @gait = :turning(ticks_left - 1, too_heavy)
+    return
+  }
+
+  row = @row_ahead(newt, things, shelves)
+  if row.is_at_wall {
+    @turn_round(none)
+  } else if row.weight >= newt.weight() {
+    @turn_round(row.weight)
+  } else {
+    @gait = if row.members.is_empty() { :walking } else { :pushing }
+    @body.speed_x = @facing.sign * (if @gait == :walking { walking_speed } else { pushing_speed })
+    for index in row.members { things[index].shove(@body.speed_x) }
+  }
+}
+
+fn Walker.turn_round(edit self, too_heavy: Specks?) {
+  @facing = @facing.opposite()
+  @gait = :turning(ticks_to_turn, too_heavy)
+}
+
+// What he'd have to push to take a step: the things at his nose, and any that those are touching.
+type Row { members: List<Int> = [], weight: Specks = 0, is_at_wall: Bool = false }
+
+fn Walker.row_ahead(self, newt: Newt, things: [Thing], shelves: [Shelf]) -> Row {
+  var row = Row {}, reach = 0.42 * F64(newt.length)
+  for index in @obstacles(newt, things, shelves) {
+    thing = things[index]
+    if @distance_to_edge(thing) > reach { break }
+    row.members.push(index)
+    row.weight += thing.weight()
+    reach = max(reach, @distance_to_edge(thing) + thing.kind.width)
+  }
+
+  wall = if @facing == :left { 0.0 } else { cupboard_width }
+  row.is_at_wall = reach >= @distance_to(wall)
+  row
+}
+
+// The things ahead that he can't slip past, with the nearest first. If he has landed on top of one,
+// it isn't ahead of him, and he just walks off it.
+fn Walker.obstacles(self, newt: Newt, things: [Thing], shelves: [Shelf]) -> List<Int> {
+  var found = List<Int>()
+  for index, thing in things {
+    is_ahead = thing.body.y == @body.y and @distance_to_edge(thing) > 0.0
+    if is_ahead and thing.body.is_standing(shelves) and thing.is_in_way_of(newt.length) {
+      found.push(index)
+    }
+  }
+
+  found.sorted_by(index => @distance_to_edge(things[index]))
+}
+
+// This is negative for a place that's behind him.
+fn Walker.distance_to(self, x: F64) -> F64 { (x - @body.x) * @facing.sign }
+
+fn Walker.distance_to_edge(self, thing: Thing) -> F64 {
+  @distance_to(thing.body.x) - thing.kind.width / 2.0
+}
