@@ -12,6 +12,7 @@ const air_drag = 4.0
 const slide_speed = 380.0
 const sink_speed = 170.0
 const wall_margin = 25.0
+const end_clearance = 60.0
 
 // The short end of a board rises by up to this much in a tick, and mustn't slip past what's
 // falling.
@@ -42,7 +43,7 @@ pub fn Body.advance(edit self, shelves: [Shelf], tank: Tank, length: Int) {
   claim if old @place is :shelf(_) { not @has_left_cupboard() }
 
   match @place {
-    :shelf(index) if shelves[index].is_broken => @place = :air
+    :shelf(index) if shelves[index].is_broken => @tumble_from(shelves[index])
     :shelf(index) if shelves[index].is_tipped() => @slide(shelves[index])
     :shelf(_) => @step(shelves, length)
     :air => @fall(shelves, tank, length)
@@ -59,6 +60,13 @@ fn Body.step(edit self, shelves: [Shelf], length: Int) {
   } else {
     @place = :air
   }
+}
+
+// What's near an end of a broken board slips inward, clear of the next shelf along.
+fn Body.tumble_from(edit self, shelf: Shelf) {
+  clear_x = min(max(@x, shelf.left + end_clearance), shelf.right - end_clearance)
+  @speed_x = (clear_x - @x) * air_drag
+  @place = :air
 }
 
 fn Body.slide(edit self, shelf: Shelf) {

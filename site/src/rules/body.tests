@@ -32,6 +32,15 @@ test "nothing drifts into the tank through its side" {
   expect body.place == :floor
 }
 
+test "a broken board drops things straight down, except from its ends" {
+  (from, to) = each((550.0, 550.0), (400.0, 458.0), (700.0, 642.0))
+  var board = Shelf(400.0, 700.0, 0.0, 0)
+  board.bear(1, 0.0)
+  var body = Body { x: from, y: 0.0, place: :shelf(0) }
+  for _ in 0..240 { body.advance([board], tank, 100) }
+  expect body.place == :floor and body.x.is_near(to, 2.0)
+}
+
 test "what lands on a tipped board slides off its low end" {
   var board = Shelf(400.0, 700.0, 200.0, 900, pivot: Pivot { x: 600.0, dips: :left, balances: 1 })
   expect dropped(650.0, [board], 100).place == :shelf(0)

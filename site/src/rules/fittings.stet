@@ -11,6 +11,7 @@ import ./walker { Walker }
 // Even oak gives way under a full-grown newt, so he can't be stranded for good.
 pub const oak_strength: Grams = 5000
 pub const jar_grams: Grams = 100
+const jar_spacing = 68.0
 
 pub type Fittings { shelves: List<Shelf> = [], things: List<Thing> = [] }
 
@@ -30,6 +31,14 @@ pub fn Fittings.seesaw(edit self, row: Int, left: F64, right: F64, pivot: Pivot)
 
 pub fn Fittings.jars(edit self, row: Int, places: [F64]) {
   for x in places { @put(:jar, row, x, jar_grams, lane: :back) }
+}
+
+// An oak shelf that's filled with jars.
+pub fn Fittings.jar_shelf(edit self, row: Int, left: F64, right: F64) {
+  @oak(row, left, right)
+  count = ((right - left) / jar_spacing).floor().to_int_clamped(0, 20)
+  first = (left + right - F64(count - 1) * jar_spacing) / 2.0
+  @jars(row, List.filled_by(count, i => first + F64(i) * jar_spacing))
 }
 
 pub fn Fittings.jar_pair(edit self, row: Int, x: F64, fits: Int) {

@@ -1,0 +1,13 @@
+import ../rules/cupboard { Cupboard }
+import ../rules/measures { Length }
+import ../rules/space { tick_seconds }
+
+// From `at` seconds into the game, hold the charm until he's this long.
+pub data Cue { at: F64, length: Length }
+
+// `par` is the length to finish within for a star. `solution` earns all three stars.
+pub data Lesson { title: Text, brief: Text, par: Length, solution: List<Cue>, start: Cupboard }
+
+pub fn calls_for_charm(cues: [Cue], game: Cupboard) -> Bool {
+  cues.any(cue => F64(game.ticks) * tick_seconds >= cue.at and game.newt.length < cue.length)
+}
