@@ -1,0 +1,51 @@
+import json { Json }
+import ../rules/cupboard { Cupboard }
+import ../rules/measures { Length }
+
+pub type Stars = Int where 0 <= it <= 3
+
+// There's a star for each of these.
+pub data Marks { is_home: Bool, has_spared_jars: Bool, is_within_par: Bool }
+
+pub fn mark(game: Cupboard, par: Length) -> Marks {
+  claim (result.stars() > 0) == (game.ending() == :splash)
+  claim if result.has_spared_jars {
+    every thing in game.things { thing.kind != :jar or not thing.is_broken }
+  }
+
+  is_home = game.ending() == :splash
+  Marks {
+    is_home,
+    has_spared_jars: is_home and game.jars().broken == 0,
+    is_within_par: is_home and game.newt.length <= par,
+  }
+}
+
+pub fn Marks.stars(self) -> Stars {
+  [@is_home, @has_spared_jars, @is_within_par].count(is_earned => is_earned)
+}
+
+// The most stars that one game has earned in each lesson, by the lesson's position.
+pub data Report { best: Map<Int, Stars> = Map() }
+pub Report is Json
+
+pub fn Report.stars(self, lesson: Int) -> Stars { @best.get(lesson) else 0 }
+
+pub fn Report.record(edit self, lesson: Int, stars: Stars) {
+  claim @stars(lesson) == max(stars, old @stars(lesson))
+  claim every other: Int { other == lesson or @stars(other) == (old self).stars(other) }
+
+  if stars > @stars(lesson) { @best[lesson] = stars }
+}
+
+pub fn Report.total(self, lesson_count: Size) -> Int {
+  List.filled_by(lesson_count, lesson => Int(@stars(lesson))).sum()
+}
+
+pub fn Report.first_unfinished(self, lesson_count: Size) -> Int? {
+  for lesson in 0..lesson_count {
+    if @stars(lesson) == 0 { return lesson }
+  }
+
+  none
+}
