@@ -1,7 +1,7 @@
 // The whole game. Its fields are read-only outside this file, so `tick` is the only way that it
 // changes, and the claims there cover every game that can be played.
 import ./body { Tank }
-import ./measures { Specks }
+import ./measures { Specks, specks }
 import ./newt { Newt }
 import ./shelf { Shelf }
 import ./thing { Tally, Thing, cushions_among, tally }
@@ -64,6 +64,11 @@ fn Cupboard.strain_shelves(edit self) {
 pub fn Cupboard.load_on(self, shelf: Int) -> Specks {
   of_newt = if @walker.body.is_on(shelf) { @newt.weight() } else { 0 }
   of_newt + @things.sum(thing => if thing.body.is_on(shelf) { thing.weight() } else { 0 })
+}
+
+// The share of a shelf's strength that's in use.
+pub fn Cupboard.strain_on(self, shelf: Int) -> F64 {
+  F64(@load_on(shelf)) / F64(specks(@shelves[shelf].strength))
 }
 
 pub fn Cupboard.leverage_on(self, shelf: Int) -> F64 {

@@ -1,0 +1,60 @@
+// The picture is two canvases, so that the room is only painted when the window's size changes.
+import browser
+import ./draw/brush { Pen }
+import ./draw/camera { Camera }
+import ./draw/room { draw_room }
+import ./draw/scene { draw_scene }
+import ./lessons/syllabus { lessons }
+
+pub view Stage() {
+  <div class="stage">
+    <canvas aria-hidden="true" on.mount={await keep_room_painted(element)}></canvas>
+    <canvas
+      id="scene"
+      role="img"
+      aria-label="The cupboard"
+      on.mount={await animate(element)}
+    ></canvas>
+  </div>
+}
+
+fn keep_room_painted(canvas: HTMLCanvasElement) {
+  pen = canvas.get_context("2d") else return
+  loop {
+    if resize(canvas) {
+      aim(pen, canvas)
+      draw_room(pen)
+    }
+
+    _ = await Window.next_frame()
+  }
+}
+
+fn animate(canvas: HTMLCanvasElement) {
+  pen = canvas.get_context("2d") else return
+  loop {
+    _ = resize(canvas)
+    aim(pen, canvas)
+    draw_scene(pen, lessons[11].start)
+    _ = await Window.next_frame()
+  }
+}
+
+// Gives the canvas a pixel for each of the screen's, and returns true if that changed it.
+fn resize(canvas: HTMLCanvasElement) -> Bool {
+  density = window.device_pixel_ratio
+  width = (F64(canvas.client_width) * density).to_int_clamped(1, 8192)
+  height = (F64(canvas.client_height) * density).to_int_clamped(1, 8192)
+  if canvas.width == width and canvas.height == height { return false }
+  canvas.width = width
+  canvas.height = height
+  true
+}
+
+// Wipes the canvas, and sets the pen to draw in the room's millimeters.
+fn aim(pen: Pen, canvas: HTMLCanvasElement) {
+  camera = Camera.fitting(F64(canvas.width), F64(canvas.height))
+  pen.reset_transform()
+  pen.clear_rect(0, 0, canvas.width, canvas.height)
+  pen.set_transform(camera.scale, 0, 0, camera.scale, camera.x, camera.y)
+}
