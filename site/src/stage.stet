@@ -4,10 +4,16 @@ import ./draw/brush { Pen }
 import ./draw/camera { Camera }
 import ./draw/room { draw_room }
 import ./draw/scene { draw_scene }
-import ./lessons/syllabus { lessons }
+import ./session
+import ./charm
 
 pub view Stage() {
-  <div class="stage">
+  <div
+    class="stage"
+    on.pointerdown={charm.press_pointer(event)}
+    on.pointermove={}
+    on.contextmenu.prevent={}
+  >
     <canvas aria-hidden="true" on.mount={await keep_room_painted(element)}></canvas>
     <canvas
       id="scene"
@@ -35,7 +41,7 @@ fn animate(canvas: HTMLCanvasElement) {
   loop {
     _ = resize(canvas)
     aim(pen, canvas)
-    draw_scene(pen, lessons[11].start)
+    draw_scene(pen, session.attempt.game)
     _ = await Window.next_frame()
   }
 }

@@ -6,6 +6,7 @@ import ../rules/thing { Thing }
 import ./aquarium { draw_tank_back, draw_tank_front }
 import ./boards { draw_shelf }
 import ./brush { Pen }
+import ./poses { draw_newt }
 import ./props { draw_thing }
 import ./room { draw_posts }
 
@@ -14,6 +15,7 @@ pub fn draw_scene(pen: Pen, game: Cupboard) {
   draw_tank_back(pen, game.tank, seconds)
   for index, shelf in game.shelves { draw_shelf(pen, shelf, game.strain_on(index), seconds) }
   draw_things(pen, game, seconds, thing => thing.lane is not :near(_))
+  draw_newt(pen, game, seconds)
   draw_things(pen, game, seconds, thing => thing.lane is :near(_))
   draw_tank_front(pen, game.tank, seconds)
   draw_posts(pen)

@@ -23,6 +23,8 @@ pub data Tank { left: F64, right: F64 }
 // The longest newt that gets past the rim.
 pub fn Tank.fits(self) -> Int { (@right - @left).to_int_clamped() }
 
+pub fn Tank.middle(self) -> F64 { (@left + @right) / 2.0 }
+
 // A body is in just one place, so its weight can't be on two shelves at once.
 pub type Place = shelf(Int) | air | floor | rim | water
 

@@ -1,0 +1,61 @@
+import test_tabs { css, wait }
+import ./playing { is_growing, open_game }
+
+with test_tabs
+
+test "each tap adds a millimeter, and the gauges follow the cube" {
+  tab = open_game()
+  expect tab.texts(css(".gauges dd")) == ["10.0 cm", "100 g", "10 whole, 0 broken"]
+  for _ in 0..20 {
+    tab.press("space")
+    wait(200ms)
+  }
+
+  expect tab.texts(css(".gauges dd")) == ["12.0 cm", "173 g", "10 whole, 0 broken"]
+  expect tab.texts(css(".cube-law p")) == ["1.20× as long", "1.73× as heavy"]
+}
+
+test "he grows while a key is held, and stops when it's let go" {
+  key = each("space", "enter")
+  tab = open_game()
+  tab.focus("Hold to grow")
+  tab.key_down(key)
+  expect is_growing(tab)
+  tab.key_up(key)
+  expect not is_growing(tab)
+}
+
+test "a press that slides off the button still ends when it's let go" {
+  tab = open_game()
+  tab.hover("Hold to grow")
+  tab.pointer_down()
+  tab.point_at(css("#scene"), 640.0, 400.0)
+  expect is_growing(tab)
+  tab.pointer_up()
+  expect not is_growing(tab)
+}
+
+test "the charm lasts until the last finger lifts, or the touch is interrupted" {
+  tab = open_game()
+  tab.finger_down(css("#scene"), 600.0, 400.0)
+  tab.finger_down(css("#scene"), 700.0, 400.0, finger: 2)
+  tab.finger_up()
+  expect is_growing(tab)
+  tab.cancel_touch()
+  expect not is_growing(tab)
+}
+
+test "leaving the tab lets go of the charm" {
+  tab = open_game()
+  tab.key_down("space")
+  tab.hide()
+  tab.show()
+  expect not is_growing(tab)
+}
+
+test "a right click casts nothing" {
+  tab = open_game()
+  tab.right_click("Hold to grow")
+  wait(300ms)
+  expect tab.is_visible("10.0 cm")
+}

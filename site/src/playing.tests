@@ -1,0 +1,26 @@
+// Helpers for the page's tests.
+import test_tabs { BrowserTab, TestColor, css, open_tab, wait }
+
+// Few frames make a test quick, and the game plays the same.
+pub fn open_game() -> BrowserTab {
+  tab = open_tab("/")
+  tab.set_frame_rate(10)
+  wait(200ms)
+  tab
+}
+
+pub fn length_shown(tab: BrowserTab) -> Text { tab.texts(css(".gauges .length dd"))[0] }
+
+pub fn is_growing(tab: BrowserTab) -> Bool {
+  wait(200ms)
+  before = length_shown(tab)
+  wait(300ms)
+  length_shown(tab) != before
+}
+
+// The color at a point in the cupboard's millimeters. A test's window is 1280 by 800 pixels, and
+// shows 1,310 mm from top to bottom, of which 135 are above the cupboard.
+pub fn color_at(tab: BrowserTab, x: F64, y: F64) -> TestColor {
+  scale = 800.0 / 1310.0
+  tab.color_at(css("#scene"), 640.0 + (x - 400.0) * scale, (y + 135.0) * scale)
+}
