@@ -1,6 +1,6 @@
 @import "stet/look";
 
-@palette { color: #f0a830; gray: warm }
+@palette { color: #f0a830; gray: cool }
 
 :root {
   --font-heading: "Iowan Old Style", "Palatino Linotype", Palatino, Georgia, "Liberation Serif", serif;
@@ -66,3 +66,58 @@ main {
 
 .charm { height: 3.5rem; border-radius: 12px; font-size: 1.15rem; font-weight: 700; box-shadow: 0 4px 0 #8f5a10 }
 .charm.held { translate: 0 3px; background: #ffe9a8; box-shadow: 0 0 26px var(--gold) }
+
+.toolbar { display: grid; grid-auto-flow: column; grid-auto-columns: 1fr; margin: 0 -0.6rem -0.4rem }
+.toolbar button { flex-direction: column; gap: 0.2rem; min-width: 0; height: 3rem; padding: 0; font-size: 0.72rem }
+
+.blackboard {
+  position: relative;
+  grid-area: board;
+  display: grid;
+  gap: 0.6rem;
+  padding: 1rem 1.1rem;
+  border: 9px solid #83502f;
+  border-bottom-width: 15px;
+  border-radius: 7px;
+  background: radial-gradient(ellipse at 30% 15%, #33564a, #20392f 75%);
+  box-shadow: 0 10px 30px #0007, inset 0 0 14px #0008;
+  color: #eef3e6;
+}
+
+.blackboard h1 { margin: 0; padding-bottom: 0.6rem; border-bottom: 2px dashed #ffffff40; color: #ffbd7a; font-size: 2.2rem; font-style: italic; line-height: 1.05 }
+.blackboard h2 { margin: 0; font-size: 1.25rem }
+.blackboard p { margin: 0; font-size: 0.95rem; line-height: 1.4 }
+.blackboard .goal { color: var(--gold); font-size: 0.85rem }
+
+dialog { border: 2px solid #4a4f80; background: #191c36; text-align: center }
+dialog::backdrop { background: #0a0b1820; backdrop-filter: none }
+dialog h2 { margin: 0; font-family: var(--font-heading); color: #ffbd7a; font-size: 2.3rem; font-style: italic }
+dialog p { color: inherit; margin: 0.3rem 0 0; font-size: 1rem }
+dialog footer { justify-content: center }
+
+/* The verdict sits high, so that the tank shows below it. */
+.verdict { width: min(25rem, 92vw); margin: 14dvh auto auto }
+
+.marks { display: grid; grid-template-columns: repeat(3, 1fr); gap: 0.5rem; margin: 1.1rem 0 0; padding: 0; color: #9498bd; list-style: none }
+.marks li { margin: 0 }
+.marks svg { display: block; width: 3rem; height: 3rem; margin: 0 auto 0.3rem; stroke-width: 1.2 }
+.marks .earned { color: var(--gold) }
+.marks .earned svg { fill: currentColor; animation: pop 0.45s backwards }
+.marks .earned:nth-child(2) svg { animation-delay: 0.18s }
+.marks .earned:nth-child(3) svg { animation-delay: 0.36s }
+
+@keyframes pop {
+  from { scale: 0; rotate: -60deg }
+  70% { scale: 1.25 }
+}
+
+@media (prefers-reduced-motion: reduce) {
+  .marks .earned svg { animation: none }
+}
+
+.syllabus { width: min(42rem, 94vw); max-width: none }
+.syllabus ol { display: grid; grid-template-columns: repeat(auto-fill, minmax(min(11rem, 45%), 1fr)); gap: 0.5rem; margin: 1.1rem 0 0; padding: 0; list-style: none }
+.syllabus li { margin: 0 }
+.syllabus li button { flex-direction: column; gap: 0.1rem; width: 100%; height: 100%; padding: 0.6rem 0.3rem; background: #252a4d; white-space: normal }
+.syllabus .current { border-color: var(--gold) }
+.stars { color: var(--gold); font-size: 1.3rem; letter-spacing: 0.1em }

@@ -1,6 +1,10 @@
+import ./blackboard { Blackboard }
+import ./cards { Syllabus, Verdict }
 import ./charm { CharmButton }
 import ./gauges { Gauges }
+import ./session
 import ./stage { Stage }
+import ./toolbar { Toolbar }
 
 view Page() {
   <main
@@ -11,6 +15,9 @@ view Page() {
     on.pointercancel={charm.release_pointer(event)}
   >
     <Stage/>
-    <section class="desk" aria-label="The newt"><Gauges/><CharmButton/></section>
+    <Blackboard/>
+    <section class="desk" aria-label="The newt"><Gauges/><CharmButton/><Toolbar/></section>
+    if session.card is some(:verdict(ending)) { <Verdict ending={ending}/> }
+    if session.card == :syllabus { <Syllabus/> }
   </main>
 }

@@ -1,5 +1,5 @@
 // Helpers for the page's tests.
-import test_tabs { BrowserTab, TestColor, css, open_tab, wait }
+import test_tabs { BrowserTab, TestColor, becomes_true, css, open_tab, wait }
 
 // Few frames make a test quick, and the game plays the same.
 pub fn open_game() -> BrowserTab {
@@ -23,4 +23,20 @@ pub fn is_growing(tab: BrowserTab) -> Bool {
 pub fn color_at(tab: BrowserTab, x: F64, y: F64) -> TestColor {
   scale = 800.0 / 1310.0
   tab.color_at(css("#scene"), 640.0 + (x - 400.0) * scale, (y + 135.0) * scale)
+}
+
+pub fn choose(tab: BrowserTab, title: Str) {
+  tab.click("Lessons")
+  tab.click(css(".syllabus button", showing: title))
+}
+
+pub fn hold_for(tab: BrowserTab, time: Duration) {
+  tab.key_down("space")
+  wait(time)
+  tab.key_up("space")
+}
+
+pub fn await_verdict(tab: BrowserTab) -> List<Text> {
+  expect becomes_true(40s, () => tab.count(css(".verdict")) == 1)
+  tab.texts(css(".verdict :is(h2, p)"))
 }

@@ -1,14 +1,43 @@
 // What's being played, and what the player is holding down.
+import storage
 import ./lessons/attempt { Attempt }
+import ./lessons/marks { Report, mark }
 import ./lessons/syllabus { lessons }
+import ./rules/cupboard { Ending }
 
 // Each key or finger holds the charm by itself, so letting go of one doesn't end another's hold.
 pub type Hold = key(Text) | pointer(Int)
 
-pub var attempt = Attempt(lessons[0])
+// A dialog that's open over the game.
+pub type Card = verdict(Ending) | syllabus
+
+live saved = storage.slot("report", Report {})
+pub live report = @saved.value
+
+pub var lesson_index = @report.first_unfinished(lessons.size) else 0
+pub var attempt = Attempt(lessons[@lesson_index])
+pub var card: Card? = none
 var holds = Set<Hold>()
 
+pub live lesson = lessons[@lesson_index]
 pub live is_held = not @holds.is_empty()
+live ending = @attempt.game.ending()
+
+pub fn begin(index: Int) {
+  @lesson_index = index
+  @attempt = Attempt(lessons[index])
+  @card = none
+  @holds.clear()
+}
+
+pub fn restart() { begin(@lesson_index) }
+
+pub fn show_syllabus() {
+  @card = :syllabus
+  @holds.clear()
+}
+
+pub fn close_card() { @card = none }
 
 pub fn hold(source: Hold) {
   @holds.add(source)
@@ -18,6 +47,8 @@ pub fn hold(source: Hold) {
 pub fn release(source: Hold) { _ = @holds.swap_remove(source) }
 
 task play {
+  run while @card != :syllabus
+
   var last_frame = await Window.next_frame()
   loop {
     now = await Window.next_frame()
@@ -25,6 +56,19 @@ task play {
     // A hidden tab gets no frames, so a long gap counts as a short one.
     @attempt.advance(min(now - last_frame, 100.0) / 1000.0, @is_held)
     last_frame = now
+  }
+}
+
+// The stars are saved at once, but the card waits until the splash has been enjoyed.
+task conclude {
+  run while @ending is not none
+
+  (index, stars) = (@lesson_index, mark(@attempt.game, @lesson.par).stars())
+  if stars > 0 { @saved.change(it => it.record(index, stars)) }
+  await sleep(1200ms)
+  if @ending is some(ending) and @card is none {
+    @card = :verdict(ending)
+    @holds.clear()
   }
 }
 

@@ -1,11 +1,12 @@
 // The picture is two canvases, so that the room is only painted when the window's size changes.
 import browser
+import ./charm
 import ./draw/brush { Pen }
 import ./draw/camera { Camera }
 import ./draw/room { draw_room }
 import ./draw/scene { draw_scene }
+import ./lessons/labels { labels_of }
 import ./session
-import ./charm
 
 pub view Stage() {
   <div
@@ -21,6 +22,11 @@ pub view Stage() {
       aria-label="The cupboard"
       on.mount={await animate(element)}
     ></canvas>
+    <ul class="sr-only" aria-label="The cupboard's labels, from the top down">
+      for i, label in labels_of(session.attempt.game) key i {
+        <li>"{label.subject}: {label.text}"</li>
+      }
+    </ul>
   </div>
 }
 

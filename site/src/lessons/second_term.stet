@@ -84,8 +84,8 @@ pub fn avalanche() -> Lesson {
   room.plank(2, 200.0, 480.0, 2100)
   room.put(:iron, 2, 340.0, 600, lane: :back)
   room.plank(3, 200.0, 480.0, 1900)
-  room.jar_shelf(1, 630.0, 800.0)
-  room.jar_shelf(3, 630.0, 800.0)
+  room.jar_shelf(1, 680.0, 800.0)
+  room.jar_shelf(3, 680.0, 800.0)
   room.jar_shelf(4, 570.0, 800.0)
   Lesson {
     title: "Avalanche",
@@ -141,7 +141,7 @@ pub fn final_exam() -> Lesson {
   room.put(:iron, 3, 300.0, 900)
   room.jar_shelf(3, 630.0, 800.0)
   room.plank(4, 270.0, 470.0, 2000)
-  room.jar_shelf(4, 570.0, 800.0)
+  room.jar_shelf(4, 680.0, 800.0)
   Lesson {
     title: "The Final Exam",
     brief: "Tip, squeeze, crack, stride, tiptoe, shove and splash. The whole class is watching.",

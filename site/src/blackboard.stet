@@ -1,0 +1,13 @@
+import ./rules/measures { short_length_text }
+import ./session
+
+pub view Blackboard() {
+  <header class="blackboard">
+    <h1>"The Class Newt Grows"</h1>
+    <h2>"{session.lesson_index + 1}. {session.lesson.title}"</h2>
+    <p>{session.lesson.brief}</p>
+    <p class="goal">
+      "For ★★★, splash down at {short_length_text(session.lesson.par)} or less with no jar broken."
+    </p>
+  </header>
+}

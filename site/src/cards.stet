@@ -1,0 +1,104 @@
+// The two dialogs: the verdict on a game, and the list of lessons.
+import icons { Icon }
+import widgets/dialog
+import ./lessons/marks { Stars, mark }
+import ./lessons/syllabus { lessons }
+import ./rules/cupboard { Cupboard, Ending }
+import ./rules/measures { length_text, short_length_text, weight_text }
+import ./session
+
+table headline(ending: Ending) -> Str {
+  :splash => "Splash!"
+  :wedged => "Wedged!"
+  :missed => "Plop."
+}
+
+fn account(game: Cupboard, ending: Ending) -> Text {
+  (length, weight) = (length_text(game.newt.length), weight_text(game.newt.weight()))
+  match ending {
+    :splash => "He's home, at {length} and {weight}."
+    :wedged => "He's {length} long, and his tank only fits {short_length_text(game.tank.fits())}."
+    :missed => "He missed the tank. He's unhurt, but deeply offended."
+  }
+}
+
+pub view Verdict(ending: Ending) {
+  live game = session.attempt.game
+  live has_passed = ending == :splash
+  live is_last = session.lesson_index == lessons.size - 1
+
+  // Space may still be held when this opens, and its repeats mustn't press a button.
+  <dialog.AlertDialog
+    class="verdict"
+    aria-label="The verdict"
+    on.close={session.close_card()}
+    on.keydown={if event.repeat { event.prevent_default() }}
+  >
+    <h2>{headline(ending)}</h2>
+    <p>{account(@game, ending)}</p>
+    <p>"Jars: {@game.jars().whole} whole, {@game.jars().broken} broken."</p>
+    if @has_passed { <MarkList game={@game}/> }
+    <footer>
+      <button
+        class.primary={not @has_passed}
+        autofocus={not @has_passed}
+        on.click={session.restart()}
+      >
+        "Try again"
+      </button>
+      if @has_passed and @is_last {
+        <button class="primary" autofocus on.click={session.show_syllabus()}>
+          "See your report"
+        </button>
+      } else if @has_passed {
+        <button class="primary" autofocus on.click={session.begin(session.lesson_index + 1)}>
+          "Next lesson"
+        </button>
+      }
+    </footer>
+  </dialog.AlertDialog>
+}
+
+view MarkList(game: Cupboard) {
+  marks = mark(game, session.lesson.par)
+
+  <ul class="marks">
+    <Mark is_earned={marks.is_home} text="Back in his tank"/>
+    <Mark is_earned={marks.has_spared_jars} text="No jar broken"/>
+    <Mark is_earned={marks.is_within_par} text="{short_length_text(session.lesson.par)} or less"/>
+  </ul>
+}
+
+view Mark(is_earned: Bool, text: Str) {
+  <li class.earned={is_earned}>
+    <span role="img" aria-label={if is_earned { "Earned" } else { "Missed" }}>
+      <Icon name={icons.star}/>
+    </span>
+    {text}
+  </li>
+}
+
+pub view Syllabus() {
+  <dialog.Dialog class="syllabus" aria-label="Choose a lesson" on.close={session.close_card()}>
+    <h2>"Your report"</h2>
+    <p>"{session.report.total(lessons.size)} of {3 * lessons.size} stars"</p>
+    <ol>
+      for index, lesson in lessons key index {
+        is_current = index == session.lesson_index
+        <li>
+          <button class.current={is_current} autofocus={is_current} on.click={session.begin(index)}>
+            <span>"{index + 1}. {lesson.title}"</span>
+            <StarRow stars={session.report.stars(index)}/>
+          </button>
+        </li>
+      }
+    </ol>
+    <footer><button on.click={session.close_card()}>"Back to the newt"</button></footer>
+  </dialog.Dialog>
+}
+
+view StarRow(stars: Stars) {
+  <span class="stars" role="img" aria-label="{stars} of 3 stars">
+    {"★".repeat(stars) + "☆".repeat(3 - stars)}
+  </span>
+}

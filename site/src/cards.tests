@@ -1,0 +1,89 @@
+import test_tabs { css, open_blank_tab, wait }
+import ./playing { await_verdict, choose, hold_for, is_growing, length_shown, open_game }
+
+with test_tabs
+
+test "a careful game earns three stars, which outlast a reload" {
+  set_time_limit(120s)
+  tab = open_game()
+  for _ in 0..45 {
+    tab.press("space")
+    wait(110ms)
+  }
+
+  expect await_verdict(tab)
+    == ["Splash!", "He's home, at 14.5 cm and 305 g.", "Jars: 10 whole, 0 broken."]
+  expect tab.texts(css(".earned")) == ["Back in his tank", "No jar broken", "17 cm or less"]
+  tab.click("Next lesson")
+  expect tab.is_visible("2. Twice the Length") and length_shown(tab) == "10.0 cm"
+
+  tab.reload()
+  expect tab.is_visible("2. Twice the Length")
+  tab.click("Lessons")
+  expect tab.is_visible("3 of 36 stars")
+  expect tab.texts(css(".stars"))[..2] == ["★★★", "☆☆☆"]
+}
+
+test "a game that's over par loses that star, but not one that was earned before" {
+  set_time_limit(120s)
+  tab = open_game()
+  tab.store(:local, "report", `{"best":[[0,3],[4,1]]}`)
+  hold_for(tab, 3s)
+  expect await_verdict(tab)[0] == "Splash!"
+  expect tab.texts(css(".earned")) == ["Back in his tank", "No jar broken"]
+  tab.press("escape")
+  tab.click("Lessons")
+  expect tab.is_visible("4 of 36 stars")
+}
+
+test "never letting go wedges him, and the held key doesn't dismiss the verdict" {
+  set_time_limit(120s)
+  tab = open_game()
+  tab.key_down("space")
+  expect await_verdict(tab)[0] == "Wedged!"
+  tab.key_repeat("space")
+  tab.key_up("space")
+  expect tab.texts(css(".verdict button")) == ["Try again"]
+  tab.click("Try again")
+  expect not is_growing(tab) and length_shown(tab) == "10.0 cm"
+  expect tab.stored(:local, "report") is none
+}
+
+test "the verdict counts the jars that he brought down" {
+  set_time_limit(120s)
+  tab = open_game()
+  choose(tab, "Tread Lightly")
+  hold_for(tab, 3s)
+  expect await_verdict(tab)[0] == "Plop."
+  expect tab.is_visible("Jars: 5 whole, 3 broken.") and tab.is_visible("5 whole, 3 broken")
+}
+
+test "restarting lets go of the charm, and Space then grows him without pressing Restart again" {
+  tab = open_game()
+  tab.key_down("space")
+  wait(500ms)
+  tab.click("Restart")
+  tab.key_repeat("space")
+  expect not is_growing(tab) and length_shown(tab) == "10.0 cm"
+  tab.key_up("space")
+  tab.press("space")
+  wait(200ms)
+  expect length_shown(tab) == "10.1 cm"
+}
+
+test "the game waits behind the list of lessons" {
+  tab = open_game()
+  tab.click("Lessons")
+  wait(2s)
+  tab.click("Back to the newt")
+  expect tab.texts(css(".stage li")) == ["Board: 0 of 300 g", "Tank: fits 34 cm"]
+  wait(2s)
+  expect tab.texts(css(".stage li")) == ["Board: 100 of 300 g", "Tank: fits 34 cm"]
+}
+
+test "a report that can't be read is a fresh start" {
+  tab = open_blank_tab()
+  tab.store(:local, "report", `{"best":[[0,99]]}`)
+  tab.visit("/")
+  expect tab.is_visible("1. A Weak Spot")
+}
