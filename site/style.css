@@ -64,6 +64,8 @@ main {
 .cube-law p { margin: 0 }
 .cube-law small { color: #b4b8dc; font-size: 0.78rem }
 
+.remark { display: grid; place-items: center; min-height: 2.6em; margin: 0; color: #dfe2ff; font-size: 0.9rem; font-style: italic; line-height: 1.3; text-align: center }
+
 .charm { height: 3.5rem; border-radius: 12px; font-size: 1.15rem; font-weight: 700; box-shadow: 0 4px 0 #8f5a10 }
 .charm.held { translate: 0 3px; background: #ffe9a8; box-shadow: 0 0 26px var(--gold) }
 

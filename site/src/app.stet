@@ -16,7 +16,12 @@ view Page() {
   >
     <Stage/>
     <Blackboard/>
-    <section class="desk" aria-label="The newt"><Gauges/><CharmButton/><Toolbar/></section>
+    <section class="desk" aria-label="The newt">
+      <Gauges/>
+      <p class="remark" role="status">{session.attempt.remark}</p>
+      <CharmButton/>
+      <Toolbar/>
+    </section>
     if session.card is some(:verdict(ending)) { <Verdict ending={ending}/> }
     if session.card == :syllabus { <Syllabus/> }
   </main>

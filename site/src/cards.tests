@@ -14,6 +14,7 @@ test "a careful game earns three stars, which outlast a reload" {
   expect await_verdict(tab)
     == ["Splash!", "He's home, at 14.5 cm and 305 g.", "Jars: 10 whole, 0 broken."]
   expect tab.texts(css(".earned")) == ["Back in his tank", "No jar broken", "17 cm or less"]
+  expect tab.texts(css(".remark")) == ["Crack! That was 305 g on a board marked 300 g."]
   tab.click("Next lesson")
   expect tab.is_visible("2. Twice the Length") and length_shown(tab) == "10.0 cm"
 

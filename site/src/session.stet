@@ -54,7 +54,7 @@ task play {
     now = await Window.next_frame()
 
     // A hidden tab gets no frames, so a long gap counts as a short one.
-    @attempt.advance(min(now - last_frame, 100.0) / 1000.0, @is_held)
+    _ = @attempt.advance(min(now - last_frame, 100.0) / 1000.0, @is_held)
     last_frame = now
   }
 }

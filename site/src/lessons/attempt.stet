@@ -1,10 +1,20 @@
 // One go at one lesson. This turns the page's frames into the game's ticks.
 import ../rules/cupboard { Cupboard }
 import ../rules/space { tick_seconds }
+import ./events { Event, events_between }
 import ./lesson { Lesson }
+
+// No effect lasts longer than this.
+const seconds_remembered = 2.0
+const turns_before_nudge = 3
+
+pub data Memory { event: Event, age: F64 = 0.0 }
 
 pub type Attempt {
   pub readonly game: Cupboard,
+  pub readonly recent: List<Memory> = [],
+  pub readonly remark: Text = "Hold Space, the button or the cupboard. A tap adds a millimeter.",
+  idle_turns: Int = 0,
   spare_seconds: F64 = 0.0,
   has_unspent_tap: Bool = false,
 }
@@ -14,13 +24,41 @@ pub fn Attempt.new(lesson: Lesson) -> Attempt { Attempt { game: lesson.start } }
 // A press counts for one tick at least, even if it's over before the next frame.
 pub fn Attempt.tap(edit self) { @has_unspent_tap = true }
 
-pub fn Attempt.advance(edit self, seconds: F64, is_held: Bool) {
+// Returns what happened in that time.
+pub fn Attempt.advance(edit self, seconds: F64, is_held: Bool) -> List<Event> {
   claim @game.newt.length >= old @game.newt.length
 
+  var events = List<Event>()
   @spare_seconds += seconds
   while @spare_seconds >= tick_seconds {
     @spare_seconds -= tick_seconds
-    @game.tick(is_held or @has_unspent_tap)
+    events.append(@tick(is_held or @has_unspent_tap))
     @has_unspent_tap = false
+  }
+
+  events
+}
+
+fn Attempt.tick(edit self, is_charmed: Bool) -> List<Event> {
+  before = copy @game
+  @game.tick(is_charmed)
+  if is_charmed or @game.walker.body.place == :air { @idle_turns = 0 }
+
+  for edit memory in @recent { memory.age += tick_seconds }
+  @recent.retain(memory => memory.age < seconds_remembered)
+  events = events_between(before, @game)
+  for event in events { @notice(event) }
+  events
+}
+
+fn Attempt.notice(edit self, event: Event) {
+  @recent.push(Memory { event })
+
+  // Pacing on top is just the player thinking. Lower down, it may be a dead end.
+  if event is :turned(_) and @game.walker.body.y > 0.0 { @idle_turns += 1 }
+  if @idle_turns >= turns_before_nudge {
+    @remark = "Stuck? He can't shrink, but you can restart."
+  } else if event.remark(@game) is some(remark) {
+    @remark = remark
   }
 }

@@ -3,15 +3,55 @@ import ./syllabus { lessons }
 test "the game plays the same at any frame rate" {
   var steady = Attempt(lessons[0]), choppy = Attempt(lessons[0])
   frames = each(30, 144, 1000)
-  steady.advance(3.004, true)
-  for _ in 0..frames { choppy.advance(3.004 / F64(frames), true) }
+  _ = steady.advance(3.004, true)
+  for _ in 0..frames { _ = choppy.advance(3.004 / F64(frames), true) }
   expect steady.game == choppy.game and steady.game.ticks == 360
 }
 
 test "a tap between two frames still adds a millimeter" {
   var attempt = Attempt(lessons[0])
   attempt.tap()
-  attempt.advance(0.001, false)
-  attempt.advance(1.0, false)
+  _ = attempt.advance(0.001, false)
+  _ = attempt.advance(1.0, false)
   expect attempt.game.newt.length == 101
+}
+
+// Each new remark in a game in which he's grown to `length` straight away.
+fn remarks(lesson: Int, length: Int, seconds: Int) -> List<Text> {
+  var attempt = Attempt(lessons[lesson]), heard = List<Text>()
+  for _ in 0..seconds * 120 {
+    previous = copy attempt.remark
+    _ = attempt.tick(attempt.game.newt.length < length)
+    if attempt.remark != previous { heard.push(attempt.remark) }
+  }
+
+  heard
+}
+
+test "each crack in the avalanche is explained by the load that had built up" {
+  // He's 633.2 g, and the things that he brings down are 400, 500 and 600 g.
+  expect remarks(9, 185, 10) == [
+    "Crack! That was 1,034 g on a board marked 600 g.",
+    "Crack! That was 1,534 g on a board marked 1,200 g.",
+    "Crack! That was 2,134 g on a board marked 2,100 g.",
+    "Crack! That was 2,134 g on a board marked 1,900 g.",
+  ]
+}
+
+test "a player who has overgrown him is told why, and then what to do" {
+  expect remarks(1, 231, 40)[1..] == [
+    "At 23.1 cm, he steps over a gap that fits 23 cm.",
+    "Stuck? He can't shrink, but you can restart.",
+  ]
+}
+
+test "pacing on top isn't called being stuck" {
+  expect remarks(7, 100, 40) == ["To push that, he has to weigh more than 500 g."]
+}
+
+test "each jar that breaks is heard once, though its pieces fall again" {
+  var attempt = Attempt(lessons[6])
+  events = attempt.advance(30.0, true)
+  expect events.count(event => event is :smashed(_, _)) == 3 and attempt.game.jars().broken == 3
+  expect attempt.recent.is_empty()
 }
