@@ -1,5 +1,5 @@
 import test_tabs { TestColor, wait }
-import ./playing { color_at, open_game }
+import ./playing { color_at, hold_for, open_game }
 
 with test_tabs
 
@@ -15,4 +15,23 @@ test "the newt is drawn where he has walked to" {
   expect is_orange(color_at(tab, 110.0, -16.0)) and not is_orange(color_at(tab, 380.0, -16.0))
   wait(2s)
   expect is_orange(color_at(tab, 380.0, -16.0)) and not is_orange(color_at(tab, 110.0, -16.0))
+}
+
+test "the wand is lit only while the charm is held" {
+  tab = open_game()
+  expect color_at(tab, -70.0, 900.0).a == 0
+  tab.key_down("space")
+  wait(300ms)
+  expect color_at(tab, -70.0, 900.0).a > 100
+  tab.key_up("space")
+  wait(300ms)
+  expect color_at(tab, -70.0, 900.0).a == 0
+}
+
+test "a board is drawn until it breaks" {
+  tab = open_game()
+  expect color_at(tab, 480.0, -3.0) == TestColor { r: 0xf6, g: 0xe0, b: 0xae, a: 255 }
+  hold_for(tab, 2s)
+  wait(1500ms)
+  expect color_at(tab, 480.0, -3.0).a == 0
 }

@@ -47,7 +47,7 @@ fn animate(canvas: HTMLCanvasElement) {
   loop {
     _ = resize(canvas)
     aim(pen, canvas)
-    draw_scene(pen, session.attempt.game)
+    draw_scene(pen, session.attempt)
     _ = await Window.next_frame()
   }
 }

@@ -1,5 +1,6 @@
 import browser
 import ../rules/fittings { oak_strength }
+import ../rules/measures { specks, weight_text }
 import ../rules/shelf { Pivot, Shelf }
 import ./brush { Pen, box, disc, ink, line, placed, polygon, write }
 
@@ -44,7 +45,7 @@ fn draw_board(pen: Pen, shelf: Shelf, strain: F64) {
   box(pen, shelf.left, front_edge, width, wood.thickness + 13.0, "#00000038")
   draw_timber(pen, wood, shelf.left, width)
   if wood != :pine {
-    marking = "{Int(shelf.strength).with_commas()} g"
+    marking = weight_text(specks(shelf.strength))
     write(
       pen,
       marking,

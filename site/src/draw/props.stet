@@ -1,6 +1,8 @@
 // The things on the shelves. Each is drawn about the middle of its base.
 import browser
-import ../rules/thing { Kind, Thing }
+import ../rules/cupboard { Cupboard }
+import ../rules/measures { weight_text }
+import ../rules/thing { Kind, Thing, cushions_among, is_cushioned }
 import ./brush {
   Pen, box, disc, fill, glow, ink, line, oval, placed, polygon, scatter, stroke, write,
 }
@@ -13,16 +15,11 @@ const glass_edge = "#dff4ffb0"
 // A thing's place in the cupboard's list decides its looks, so it keeps them as it moves.
 pub fn potion_of(index: Int) -> Str { potions[index.floor_mod(potions.size)] }
 
-pub fn draw_thing(pen: Pen, thing: Thing, index: Int, seconds: F64) {
-  (across, down) = match thing.lane {
-    :back => (0.0, -6.0)
-    :middle => (0.0, 1.0)
-    :far(_) => (27.0, -10.0)
-    :near(_) => (-23.0, 6.0)
-  }
-
-  weight = "{Int(thing.grams).with_commas()} g"
-  placed(pen, thing.body.x + across, thing.body.y + down, () => {
+pub fn draw_thing(pen: Pen, game: Cupboard, index: Int, seconds: F64) {
+  thing = game.things[index]
+  (x, y) = base_of(thing, game)
+  weight = weight_text(thing.weight())
+  placed(pen, x, y, () => {
     pen.rotate(thing.body.speed_y * (scatter(index) - 0.5) / 900.0)
     match thing.kind {
       :jar if thing.is_broken => draw_spill(pen, index)
@@ -32,6 +29,26 @@ pub fn draw_thing(pen: Pen, thing: Thing, index: Int, seconds: F64) {
       :cushion => draw_cushion(pen, weight)
     }
   })
+}
+
+// The rules treat a thing as a point on a line. The picture gives it depth, keeps it inside the
+// tank's glass, and sits it on top of a cushion.
+fn base_of(thing: Thing, game: Cupboard) -> (F64, F64) {
+  (x, y, half) = (thing.body.x, thing.body.y, thing.kind.width / 2.0)
+  if thing.body.place == :water {
+    return (x.clamp(game.tank.left + half, game.tank.right - half), y)
+  }
+
+  if thing.kind == :jar and is_cushioned(thing.body, cushions_among(game.things)) {
+    return (x, y - 30.0)
+  }
+
+  match thing.lane {
+    :back => (x, y - 6.0)
+    :middle => (x, y + 1.0)
+    :far(_) => (x + 27.0, y - 10.0)
+    :near(_) => (x - 23.0, y + 6.0)
+  }
 }
 
 fn draw_jar(pen: Pen, index: Int, weight: Str, seconds: F64) {

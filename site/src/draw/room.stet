@@ -1,7 +1,7 @@
 // The classroom and the cupboard's frame, which never change.
 import browser
 import ../rules/space { cupboard_width, floor_y }
-import ./brush { Pen, box, disc, glow, oval, polygon, scatter }
+import ./brush { Pen, box, disc, fill, glow, oval, polygon, scatter }
 
 // This is far enough to fill the widest window.
 const reach = 3000.0
@@ -37,7 +37,7 @@ pub fn draw_sparkle(pen: Pen, x: F64, y: F64, radius: F64, color: Str) {
     pen.quadratic_curve_to(x, y, x + across, y + down)
   }
 
-  brush.fill(pen, color)
+  fill(pen, color)
 }
 
 fn draw_paneling(pen: Pen) {
