@@ -35,6 +35,18 @@ main {
   -webkit-tap-highlight-color: transparent;
 }
 
+.banner {
+  position: absolute;
+  top: 0;
+  left: 50%;
+  translate: -50%;
+  margin: 0;
+  padding: 0.1rem 1rem 0.2rem;
+  border-radius: 0 0 10px 10px;
+  background: #7250b5;
+  font-weight: 700;
+}
+
 /* Lengths are always blue and weights are always gold, here and on the cupboard's labels. */
 .length { color: var(--blue) }
 .weight { color: var(--gold) }
@@ -64,7 +76,7 @@ main {
 .cube-law p { margin: 0 }
 .cube-law small { color: #b4b8dc; font-size: 0.78rem }
 
-.remark { display: grid; place-items: center; min-height: 2.6em; margin: 0; color: #dfe2ff; font-size: 0.9rem; font-style: italic; line-height: 1.3; text-align: center }
+.remark { text-wrap: balance; display: grid; place-items: center; min-height: 2.6em; margin: 0; color: #dfe2ff; font-size: 0.9rem; font-style: italic; line-height: 1.3; text-align: center }
 
 .charm { height: 3.5rem; border-radius: 12px; font-size: 1.15rem; font-weight: 700; box-shadow: 0 4px 0 #8f5a10 }
 .charm.held { translate: 0 3px; background: #ffe9a8; box-shadow: 0 0 26px var(--gold) }

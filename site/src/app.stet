@@ -9,7 +9,9 @@ import ./toolbar { Toolbar }
 view Page() {
   <main
     class="dark"
-    on.keydown={if event.key == " " { charm.press_key(event) }}
+    on.keydown={
+      if event.key == " " { charm.press_key(event) } else { toolbar.press_shortcut(event) }
+    }
     on.keyup={charm.release_key(event)}
     on.pointerup={charm.release_pointer(event)}
     on.pointercancel={charm.release_pointer(event)}

@@ -24,7 +24,7 @@ fn account(game: Cupboard, ending: Ending) -> Text {
 
 pub view Verdict(ending: Ending) {
   live game = session.attempt.game
-  live has_passed = ending == :splash
+  live has_passed = ending == :splash and not session.attempt.is_demonstration()
   live is_last = session.lesson_index == lessons.size - 1
 
   // Space may still be held when this opens, and its repeats mustn't press a button.
@@ -32,7 +32,9 @@ pub view Verdict(ending: Ending) {
     class="verdict"
     aria-label="The verdict"
     on.close={session.close_card()}
-    on.keydown={if event.repeat { event.prevent_default() }}
+    on.keydown={
+      if event.repeat { event.prevent_default() } else if event.key == "r" { session.restart() }
+    }
   >
     <h2>{headline(ending)}</h2>
     <p>{account(@game, ending)}</p>
@@ -44,7 +46,7 @@ pub view Verdict(ending: Ending) {
         autofocus={not @has_passed}
         on.click={session.restart()}
       >
-        "Try again"
+        if session.attempt.is_demonstration() { "Your turn" } else { "Try again" }
       </button>
       if @has_passed and @is_last {
         <button class="primary" autofocus on.click={session.show_syllabus()}>

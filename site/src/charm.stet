@@ -4,6 +4,7 @@ import ./session
 
 pub view CharmButton() {
   <button
+    id="charm"
     class="charm primary"
     class.held={session.is_held}
     on.pointerdown={press_pointer(event)}

@@ -17,6 +17,7 @@ pub live report = @saved.value
 pub var lesson_index = @report.first_unfinished(lessons.size) else 0
 pub var attempt = Attempt(lessons[@lesson_index])
 pub var card: Card? = none
+pub var is_paused = false
 var holds = Set<Hold>()
 
 pub live lesson = lessons[@lesson_index]
@@ -27,10 +28,19 @@ pub fn begin(index: Int) {
   @lesson_index = index
   @attempt = Attempt(lessons[index])
   @card = none
+  @is_paused = false
   @holds.clear()
+  Window.focus("charm")
 }
 
 pub fn restart() { begin(@lesson_index) }
+
+pub fn demonstrate() {
+  restart()
+  @attempt = Attempt.demonstration(@lesson)
+}
+
+pub fn toggle_pause() { @is_paused = not @is_paused }
 
 pub fn show_syllabus() {
   @card = :syllabus
@@ -40,6 +50,8 @@ pub fn show_syllabus() {
 pub fn close_card() { @card = none }
 
 pub fn hold(source: Hold) {
+  if @attempt.is_demonstration() { return restart() }
+  @is_paused = false
   @holds.add(source)
   @attempt.tap()
 }
@@ -47,7 +59,7 @@ pub fn hold(source: Hold) {
 pub fn release(source: Hold) { _ = @holds.swap_remove(source) }
 
 task play {
-  run while @card != :syllabus
+  run while not @is_paused and @card != :syllabus
 
   var last_frame = await Window.next_frame()
   loop {
@@ -64,7 +76,7 @@ task conclude {
   run while @ending is not none
 
   (index, stars) = (@lesson_index, mark(@attempt.game, @lesson.par).stars())
-  if stars > 0 { @saved.change(it => it.record(index, stars)) }
+  if stars > 0 and not @attempt.is_demonstration() { @saved.change(it => it.record(index, stars)) }
   await sleep(1200ms)
   if @ending is some(ending) and @card is none {
     @card = :verdict(ending)

@@ -22,6 +22,11 @@ pub view Stage() {
       aria-label="The cupboard"
       on.mount={await animate(element)}
     ></canvas>
+    if session.is_paused {
+      <p class="banner">"Paused"</p>
+    } else if session.attempt.is_demonstration() {
+      <p class="banner">"Teacher's turn"</p>
+    }
     <ul class="sr-only" aria-label="The cupboard's labels, from the top down">
       for i, label in labels_of(session.attempt.game) key i {
         <li>"{label.subject}: {label.text}"</li>

@@ -1,13 +1,59 @@
+// The commands other than the charm. One list feeds both their buttons and their keys.
 import icons { Icon }
+import widgets/shortcuts { Command }
+import widgets/tooltips
 import ./session
+
+type Action = restart | pause | demonstrate | lessons
+
+var listener = shortcuts.Listener()
+
+live commands: List<Command<Action>> = [
+  Command { id: Action.restart, label: "Restart", keys: "r" },
+  Command {
+    id: Action.pause,
+    label: if session.is_paused { "Resume" } else { "Pause" },
+    keys: "p",
+  },
+  Command { id: Action.demonstrate, label: "Show me", keys: "s" },
+  Command { id: Action.lessons, label: "Lessons", keys: "l" },
+]
+
+pub fn press_shortcut(event: KeyEvent) {
+  if not event.repeat and @listener.press(event, @commands) is some(id) { run(id) }
+}
+
+fn run(id: Action) {
+  match id {
+    :restart => session.restart()
+    :pause => session.toggle_pause()
+    :demonstrate => session.demonstrate()
+    :lessons => session.show_syllabus()
+  }
+}
 
 pub view Toolbar() {
   <div class="toolbar">
-    <button class="ghost" on.click={session.restart()}>
-      <Icon name={icons.rotate_ccw}/>"Restart"
-    </button>
-    <button class="ghost" on.click={session.show_syllabus()}>
-      <Icon name={icons.book_open}/>"Lessons"
-    </button>
+    for command in @commands key command.id {
+      <button
+        class="ghost"
+        data-tip={command.label}
+        data-tip-keys={command.keys.upper_ascii()}
+        on.click={run(command.id)}
+      >
+        <ActionIcon id={command.id}/>
+        {command.label}
+      </button>
+    }
   </div>
+  <tooltips.Tooltips/>
+}
+
+view ActionIcon(id: Action) {
+  match id {
+    :restart => <Icon name={icons.rotate_ccw}/>
+    :pause => <Icon name={if session.is_paused { icons.play } else { icons.pause }}/>
+    :demonstrate => <Icon name={icons.lightbulb}/>
+    :lessons => <Icon name={icons.book_open}/>
+  }
 }

@@ -2,7 +2,7 @@
 import ../rules/cupboard { Cupboard }
 import ../rules/space { tick_seconds }
 import ./events { Event, events_between }
-import ./lesson { Lesson }
+import ./lesson { Cue, Lesson, calls_for_charm }
 
 // No effect lasts longer than this.
 const seconds_remembered = 2.0
@@ -14,12 +14,24 @@ pub type Attempt {
   pub readonly game: Cupboard,
   pub readonly recent: List<Memory> = [],
   pub readonly remark: Text = "Hold Space, the button or the cupboard. A tap adds a millimeter.",
+  script: List<Cue> = [],
   idle_turns: Int = 0,
   spare_seconds: F64 = 0.0,
   has_unspent_tap: Bool = false,
 }
 
 pub fn Attempt.new(lesson: Lesson) -> Attempt { Attempt { game: lesson.start } }
+
+// An attempt that plays the lesson's solution by itself.
+pub fn Attempt.demonstration(lesson: Lesson) -> Attempt {
+  Attempt {
+    game: lesson.start,
+    script: lesson.solution,
+    remark: "Watch when the charm starts and stops.",
+  }
+}
+
+pub fn Attempt.is_demonstration(self) -> Bool { not @script.is_empty() }
 
 // A press counts for one tick at least, even if it's over before the next frame.
 pub fn Attempt.tap(edit self) { @has_unspent_tap = true }
@@ -32,7 +44,7 @@ pub fn Attempt.advance(edit self, seconds: F64, is_held: Bool) -> List<Event> {
   @spare_seconds += seconds
   while @spare_seconds >= tick_seconds {
     @spare_seconds -= tick_seconds
-    events.append(@tick(is_held or @has_unspent_tap))
+    events.append(@tick(is_held or @has_unspent_tap or calls_for_charm(@script, @game)))
     @has_unspent_tap = false
   }
 

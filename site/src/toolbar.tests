@@ -1,0 +1,56 @@
+import test_tabs { css, wait }
+import ./playing { await_verdict, choose, hold_for, is_growing, length_shown, open_game }
+
+with test_tabs
+
+test "a pause stops him, and the charm sets him off again" {
+  tab = open_game()
+  tab.press("p")
+  wait(2s)
+  expect tab.is_visible("Paused") and tab.is_visible("Resume")
+  expect tab.texts(css(".stage li"))[0] == "Board: 0 of 300 g"
+  tab.key_down("space")
+  expect is_growing(tab) and not tab.is_visible("Paused")
+}
+
+test "R restarts, even from a pause" {
+  tab = open_game()
+  hold_for(tab, 500ms)
+  tab.click("Pause")
+  tab.press("r")
+  expect length_shown(tab) == "10.0 cm" and not tab.is_visible("Paused")
+}
+
+test "Show me plays the lesson from the start, and earns the player nothing" {
+  set_time_limit(120s)
+  tab = open_game()
+  choose(tab, "Avalanche")
+  hold_for(tab, 1s)
+  tab.click("Show me")
+  expect await_verdict(tab)[..2] == ["Splash!", "He's home, at 18.5 cm and 634 g."]
+  expect tab.count(css(".earned")) == 0 and tab.stored(:local, "report") is none
+  tab.click("Your turn")
+  expect not is_growing(tab) and length_shown(tab) == "10.0 cm"
+}
+
+test "the charm ends a demonstration with a fresh game, so nobody can take over a won one" {
+  tab = open_game()
+  tab.press("s")
+  wait(1500ms)
+  expect tab.is_visible("Teacher's turn") and is_growing(tab)
+  tab.press("space")
+  wait(200ms)
+  expect not tab.is_visible("Teacher's turn") and length_shown(tab) == "10.0 cm"
+}
+
+test "restarting just after the splash keeps the stars, and no late verdict interrupts" {
+  set_time_limit(120s)
+  tab = open_game()
+  choose(tab, "Avalanche")
+  hold_for(tab, 2500ms)
+  wait(3700ms)
+  tab.click("Restart")
+  wait(2s)
+  expect tab.count(css("dialog")) == 0
+  expect tab.stored(:local, "report") == `{"best":[[9,3]]}`
+}
