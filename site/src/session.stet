@@ -4,6 +4,7 @@ import ./lessons/attempt { Attempt }
 import ./lessons/marks { Report, mark }
 import ./lessons/syllabus { lessons }
 import ./rules/cupboard { Ending }
+import ./sound
 
 // Each key or finger holds the charm by itself, so letting go of one doesn't end another's hold.
 pub type Hold = key(Text) | pointer(Int)
@@ -50,6 +51,7 @@ pub fn show_syllabus() {
 pub fn close_card() { @card = none }
 
 pub fn hold(source: Hold) {
+  sound.wake()
   if @attempt.is_demonstration() { return restart() }
   @is_paused = false
   @holds.add(source)
@@ -66,9 +68,15 @@ task play {
     now = await Window.next_frame()
 
     // A hidden tab gets no frames, so a long gap counts as a short one.
-    _ = @attempt.advance(min(now - last_frame, 100.0) / 1000.0, @is_held)
+    advance(min(now - last_frame, 100.0) / 1000.0)
     last_frame = now
   }
+}
+
+fn advance(seconds: F64) {
+  length_before = @attempt.game.newt.length
+  for event in @attempt.advance(seconds, @is_held) { sound.play_event(event) }
+  if @attempt.game.newt.length > length_before { sound.play_growth(@attempt.game.newt.length) }
 }
 
 // The stars are saved at once, but the card waits until the splash has been enjoyed.
@@ -81,6 +89,7 @@ task conclude {
   if @ending is some(ending) and @card is none {
     @card = :verdict(ending)
     @holds.clear()
+    if stars > 0 { sound.play_fanfare(stars) }
   }
 }
 

@@ -3,8 +3,9 @@ import icons { Icon }
 import widgets/shortcuts { Command }
 import widgets/tooltips
 import ./session
+import ./sound
 
-type Action = restart | pause | demonstrate | lessons
+type Action = restart | pause | demonstrate | lessons | mute
 
 var listener = shortcuts.Listener()
 
@@ -17,6 +18,7 @@ live commands: List<Command<Action>> = [
   },
   Command { id: Action.demonstrate, label: "Show me", keys: "s" },
   Command { id: Action.lessons, label: "Lessons", keys: "l" },
+  Command { id: Action.mute, label: if sound.is_muted { "Unmute" } else { "Mute" }, keys: "m" },
 ]
 
 pub fn press_shortcut(event: KeyEvent) {
@@ -24,11 +26,13 @@ pub fn press_shortcut(event: KeyEvent) {
 }
 
 fn run(id: Action) {
+  sound.wake()
   match id {
     :restart => session.restart()
     :pause => session.toggle_pause()
     :demonstrate => session.demonstrate()
     :lessons => session.show_syllabus()
+    :mute => sound.toggle()
   }
 }
 
@@ -55,5 +59,6 @@ view ActionIcon(id: Action) {
     :pause => <Icon name={if session.is_paused { icons.play } else { icons.pause }}/>
     :demonstrate => <Icon name={icons.lightbulb}/>
     :lessons => <Icon name={icons.book_open}/>
+    :mute => <Icon name={if sound.is_muted { icons.volume_x } else { icons.volume_2 }}/>
   }
 }

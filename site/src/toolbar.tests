@@ -54,3 +54,12 @@ test "restarting just after the splash keeps the stars, and no late verdict inte
   expect tab.count(css("dialog")) == 0
   expect tab.stored(:local, "report") == `{"best":[[9,3]]}`
 }
+
+test "muting is remembered" {
+  tab = open_game()
+  tab.click("Mute")
+  tab.reload()
+  expect tab.is_visible("Unmute")
+  tab.press("m")
+  expect tab.is_visible("Mute")
+}

@@ -1,0 +1,68 @@
+// Every sound is a few sliding tones, so there are no files to load.
+import browser
+import storage
+import ./lessons/events { Event }
+import ./rules/measures { Length }
+
+live muting = storage.slot("muted", false)
+pub live is_muted = @muting.value
+
+var audio: AudioContext? = none
+
+pub fn toggle() { @muting.set(not @is_muted) }
+
+// A browser allows sound only after a click or a key press, so those call this.
+pub fn wake() {
+  if @audio is none and window.supports("AudioContext") { @audio = AudioContext() }
+}
+
+// A newt who's twice as long sounds an octave lower.
+pub fn play_growth(length: Length) {
+  pitch = 88_000.0 / F64(length)
+  tone(:sine, pitch, pitch, 0.12, 0.04)
+}
+
+pub fn play_fanfare(stars: Int) {
+  for note, pitch in [392.0, 523.25, 659.25, 783.99] {
+    if note <= stars {
+      tone(:triangle, pitch, pitch, 0.7, 0.13, delay: 0.16 * F64(note))
+    }
+  }
+}
+
+pub fn play_event(event: Event) {
+  match event {
+    :cracked(_, _) => clatter(:sawtooth, 7, 500.0, 0.1, 0.07)
+    :smashed(_, _) => clatter(:sine, 9, 2600.0, 0.97, 0.25)
+    :splashed(_, _) => clatter(:sine, 14, 260.0, 2.6, 0.14)
+    :tipped => tone(:sawtooth, 70.0, 150.0, 0.35, 0.07)
+    :landed(_, _) => tone(:sine, 150.0, 50.0, 0.16, 0.2)
+    :cushioned => tone(:sine, 160.0, 330.0, 0.25, 0.15)
+    :turned(some(_)) => tone(:triangle, 210.0, 140.0, 0.1, 0.1)
+    :turned(none) | :stepped_over(_) => return
+  }
+}
+
+// A quick run of tones from the octave above `lowest`, whose pitches are each multiplied by `bend`.
+fn clatter(shape: OscillatorType, count: Int, lowest: F64, bend: F64, seconds: F64) {
+  for index in 0..count {
+    pitch = lowest * (1.0 + F64(Random.below(100)) / 100.0)
+    tone(shape, pitch, pitch * bend, seconds, 0.06, delay: 0.025 * F64(index))
+  }
+}
+
+fn tone(shape: OscillatorType, from: F64, to: F64, seconds: F64, loudness: F64, delay: F64 = 0.0) {
+  if @is_muted { return }
+  context = @audio else return
+  start = context.current_time + delay
+  wave = OscillatorNode(context, type: shape)
+  wave.frequency.set_value_at_time(from, start)
+  wave.frequency.exponential_ramp_to_value_at_time(to, start + seconds)
+  volume = GainNode(context, gain: 0)
+  volume.gain.set_value_at_time(loudness, start)
+  volume.gain.exponential_ramp_to_value_at_time(0.001, start + seconds)
+  wave.connect(volume)
+  volume.connect(context.destination)
+  wave.start(start)
+  wave.stop(start + seconds)
+}
