@@ -37,13 +37,13 @@ main {
 
 .banner {
   position: absolute;
-  top: 0;
+  bottom: 21%;
   left: 50%;
   translate: -50%;
   margin: 0;
   padding: 0.1rem 1rem 0.2rem;
-  border-radius: 0 0 10px 10px;
-  background: #7250b5;
+  border-radius: 1rem;
+  background: #7250b5d0;
   font-weight: 700;
 }
 
@@ -54,6 +54,7 @@ main {
 .desk {
   position: relative;
   grid-area: desk;
+  container-type: inline-size;
   display: grid;
   gap: 0.8rem;
   padding: 1rem 1.1rem;
@@ -81,8 +82,8 @@ main {
 .charm { height: 3.5rem; border-radius: 12px; font-size: 1.15rem; font-weight: 700; box-shadow: 0 4px 0 #8f5a10 }
 .charm.held { translate: 0 3px; background: #ffe9a8; box-shadow: 0 0 26px var(--gold) }
 
-.toolbar { display: grid; grid-auto-flow: column; grid-auto-columns: 1fr; margin: 0 -0.6rem -0.4rem }
-.toolbar button { flex-direction: column; gap: 0.2rem; min-width: 0; height: 3rem; padding: 0; font-size: 0.72rem }
+.toolbar { display: flex; flex-wrap: wrap; justify-content: center; margin: 0 -0.6rem -0.4rem }
+.toolbar button { flex-direction: column; flex: auto; gap: 0.2rem; min-width: 0; height: 3rem; padding: 0 0.2rem; font-size: 0.72rem }
 
 .blackboard {
   position: relative;
@@ -133,5 +134,40 @@ dialog footer { justify-content: center }
 .syllabus ol { display: grid; grid-template-columns: repeat(auto-fill, minmax(min(11rem, 45%), 1fr)); gap: 0.5rem; margin: 1.1rem 0 0; padding: 0; list-style: none }
 .syllabus li { margin: 0 }
 .syllabus li button { flex-direction: column; gap: 0.1rem; width: 100%; height: 100%; padding: 0.6rem 0.3rem; background: #252a4d; white-space: normal }
-.syllabus .current { border-color: var(--gold) }
+.syllabus .current { box-shadow: inset 0 0 0 2px var(--gold) }
 .stars { color: var(--gold); font-size: 1.3rem; letter-spacing: 0.1em }
+
+@container (max-width: 15rem) {
+  .gauges dd { font-size: 1.2rem }
+  .cube-law { flex-direction: column; gap: 0.3rem; text-align: center }
+}
+
+@container (max-width: 13rem) {
+  .toolbar button { flex: 0 0 33% }
+}
+
+/* With little room, the cupboard matters most, so the panels keep to what's needed for play. */
+@media (max-aspect-ratio: 13/10), (max-height: 520px) {
+  .blackboard { gap: 0.15rem; padding: 0.35rem 0.7rem; border-width: 4px }
+  .blackboard h1 { padding: 0; border: 0; font-size: 1rem; letter-spacing: 0 }
+  .blackboard h2 { font-size: 1rem }
+  .blackboard p, .blackboard .goal, .remark { font-size: 0.78rem; line-height: 1.25 }
+  .desk { gap: 0.3rem; padding: 0.35rem 0.7rem 0.4rem }
+  .gauges dt { font-size: 0.72rem; line-height: 1.1 }
+  .gauges dd { font-size: 1.15rem }
+  .cube-law { display: none }
+  .charm { height: 2.8rem }
+  .verdict { margin-top: 5dvh }
+}
+
+@media (max-aspect-ratio: 13/10) {
+  main { grid-template: "board" auto "stage" minmax(20rem, 1fr) "desk" auto / minmax(0, 1fr); gap: 0; padding: 0 }
+  .stage { position: relative; grid-area: stage }
+  .blackboard { grid-template-columns: 1fr auto; align-items: baseline; border-radius: 0 }
+  .blackboard h2 { order: -1 }
+  .blackboard p { grid-column: 1 / -1 }
+  .desk { border-width: 2px 0 0; border-radius: 0; box-shadow: none }
+  .gauges { grid-template-columns: 1fr 1fr auto }
+  .gauges .jars { display: block; grid-column: auto }
+  .remark { min-height: 2.5em; margin-block: -0.25rem }
+}

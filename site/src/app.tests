@@ -1,4 +1,4 @@
-import test_tabs { TestColor, wait }
+import test_tabs { TestColor, css, wait }
 import ./playing { color_at, hold_for, open_game }
 
 with test_tabs
@@ -34,4 +34,19 @@ test "a board is drawn until it breaks" {
   hold_for(tab, 2s)
   wait(1500ms)
   expect color_at(tab, 480.0, -3.0).a == 0
+}
+
+test "the whole game fits a phone, either way up, and a tablet" {
+  (width, height) = each((360, 740), (844, 390), (1024, 768))
+  tab = open_game()
+  tab.resize(width, height)
+  expect not tab.overflows_horizontally(css("html, .desk, .blackboard, button"))
+  for panel in tab.bounding_boxes(css(".desk, .blackboard, #scene")) {
+    expect panel.y + panel.height <= F64(height)
+  }
+}
+
+test "nothing that's clicked or pressed at random makes the page panic" {
+  set_time_limit(120s)
+  open_game().run_random_steps(40)
 }

@@ -58,7 +58,9 @@ pub fn hold(source: Hold) {
   @attempt.tap()
 }
 
-pub fn release(source: Hold) { _ = @holds.swap_remove(source) }
+pub fn release(source: Hold) {
+  if @holds.swap_remove(source) { sound.wake() }
+}
 
 task play {
   run while not @is_paused and @card != :syllabus

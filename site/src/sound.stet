@@ -14,6 +14,9 @@ pub fn toggle() { @muting.set(not @is_muted) }
 // A browser allows sound only after a click or a key press, so those call this.
 pub fn wake() {
   if @audio is none and window.supports("AudioContext") { @audio = AudioContext() }
+
+  // A phone keeps the sound suspended until something is played as a finger lifts.
+  tone(:sine, 440.0, 440.0, 0.01, 0.001)
 }
 
 // A newt who's twice as long sounds an octave lower.
