@@ -9,7 +9,7 @@ fn labels_after(lesson: Int, seconds: Int) -> List<Label> {
 
 test "every limit in the final exam is labeled, from the top down" {
   expect labels_after(11, 0).map(label => "{label.subject}: {label.text}") == [
-    "Blue board: tips at 200 g",
+    "Blue board: tips at 180 g",
     "Board: 0 of 450 g",
     "Pair of jars: fits 14.5 cm",
     "Board: 100 of 900 g",
@@ -29,4 +29,11 @@ test "an iron behind the pivot raises the weight that a board tips at" {
   // The 600 g iron lands 155 mm behind the pivot of a 195 mm arm, so it counts for 477 g.
   expect labels_after(10, 0).any(label => label.text == "tips at 100 g")
   expect labels_after(10, 6).any(label => label.text == "tips at 577 g")
+}
+
+test "a board on top tips once his tag reads the weight on its label" {
+  var game = copy lessons[each(3, 11)].start
+  grams = game.shelves[1].pivot?.balances else panic("the second board should tip")
+  for _ in 0..2400 { game.tick(shown_grams(game.newt.weight()) < grams) }
+  expect game.shelves[1].is_tipped()
 }

@@ -129,7 +129,7 @@ pub fn counterweight() -> Lesson {
 pub fn final_exam() -> Lesson {
   var room = Fittings()
   room.oak(0, 0.0, 240.0)
-  room.seesaw(0, 240.0, 560.0, Pivot { x: 470.0, dips: :left, balances: 200 })
+  room.seesaw(0, 240.0, 560.0, Pivot { x: 470.0, dips: :left, balances: 180 })
   room.oak(0, 560.0, 800.0)
   room.oak(1, 0.0, 560.0)
   room.jar_pair(1, 440.0, 145)
