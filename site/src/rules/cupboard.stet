@@ -27,12 +27,21 @@ pub fn Cupboard.tick(edit self, is_charmed: Bool) {
   claim @newt.length >= old @newt.length
   claim if not is_charmed { @newt.length == old @newt.length }
 
+  // Once he's home, holding on too long can't spoil it.
+  claim if old @walker.body.place == :water {
+    @walker.body.place == :water and @newt.length == old @newt.length
+  }
+
   // A shelf breaks when its load exceeds its marked strength, and at no other time.
   claim @shelves.size == old @shelves.size
   claim every i in 0..@shelves.size { @shelves[i].strength == (old @shelves)[i].strength }
   claim every i in 0..@shelves.size {
-    @shelves[i].is_broken
-      == ((old @shelves)[i].is_broken or (old self).load_on(i) > @shelves[i].strength * 10_000)
+    @shelves[i].is_broken == ((old @shelves)[i].is_broken or is_overloaded(old self, i))
+  }
+
+  // He isn't left standing on thin air when his shelf breaks.
+  claim every i in 0..@shelves.size {
+    if @shelves[i].is_broken and (old @walker.body).is_on(i) { @walker.body.place == :air }
   }
 
   // No jar appears, vanishes or mends, and none breaks without a fall.
@@ -45,6 +54,18 @@ pub fn Cupboard.tick(edit self, is_charmed: Bool) {
   cushions = cushions_among(@things)
   for edit thing in @things { thing.advance(@shelves, @tank, cushions) }
   @ticks += 1
+}
+
+// This is written from the brief, apart from `load_on`, so that one slip can't change both.
+spec fn is_overloaded(game: Cupboard, shelf: Int) -> Bool {
+  length = if game.walker.body.place == :shelf(shelf) { Int(game.newt.length) } else { 0 }
+  of_things = game.things.sum(thing => if thing.body.place == :shelf(shelf) {
+    Int(thing.grams) * 10_000
+  } else {
+    0
+  })
+
+  length * length * length + of_things > game.shelves[shelf].strength * 10_000
 }
 
 spec fn may_become(before: Thing, after: Thing) -> Bool {
