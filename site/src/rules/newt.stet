@@ -1,9 +1,12 @@
 import ./measures { Length, Specks, greatest_length, starting_length, weight_at }
 
-// The charm starts gently, so that a tap is a fine adjustment.
-const gentle_ticks = 48
-const ticks_per_gentle_millimeter = 12
-const ticks_per_millimeter = 3
+// The charm starts gently, so that even a slow tap adds just one millimeter.
+table ticks_per_millimeter(ticks_charmed: Int) -> Int {
+  0..=23  => 24
+  24..=35 => 12
+  36..=47 => 6
+  else    => 3
+}
 
 // He has no field for his weight, so it can't fall out of step with his length. Only this file can
 // change his length.
@@ -30,9 +33,10 @@ pub fn Newt.grow(edit self, is_charmed: Bool) {
     return
   }
 
-  is_gentle = @ticks_charmed < gentle_ticks
-  interval = if is_gentle { ticks_per_gentle_millimeter } else { ticks_per_millimeter }
-  if not @is_growing() or @ticks_charmed % interval == 0 { @length += 1 }
+  if not @is_growing() or @ticks_charmed % ticks_per_millimeter(@ticks_charmed) == 0 {
+    @length += 1
+  }
+
   @ticks_charmed += 1
 }
 
@@ -44,4 +48,10 @@ test "the charm adds 4 mm in its first 0.4 seconds, then 4 cm a second, and stop
   expect newt.length == 144
   for _ in 0..1200 { newt.grow(true) }
   expect newt.length == 400 and not newt.is_growing()
+}
+
+test "a tap of up to a fifth of a second adds one millimeter" {
+  var newt = Newt()
+  for _ in 0..each(1, 15, 24) { newt.grow(true) }
+  expect newt.length == 101
 }
