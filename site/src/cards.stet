@@ -41,6 +41,9 @@ pub view Verdict(ending: Ending) {
     <p>"Jars: {@game.jars().whole} whole, {@game.jars().broken} broken."</p>
     if @has_passed { <MarkList game={@game}/> }
     <footer>
+      if ending != :splash {
+        <button on.click={session.demonstrate()}>"Show me how"</button>
+      }
       <button
         class.primary={not @has_passed}
         autofocus={not @has_passed}

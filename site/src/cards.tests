@@ -42,9 +42,10 @@ test "never letting go wedges him, and the held key doesn't dismiss the verdict"
   tab = open_game()
   tab.key_down("space")
   expect await_verdict(tab)[0] == "Wedged!"
+  expect tab.is_visible("He's {length_shown(tab)} long, and his tank only fits 34 cm.")
   tab.key_repeat("space")
   tab.key_up("space")
-  expect tab.texts(css(".verdict button")) == ["Try again"]
+  expect tab.texts(css(".verdict button")) == ["Show me how", "Try again"]
   tab.click("Try again")
   expect not is_growing(tab) and length_shown(tab) == "10.0 cm"
   expect tab.stored(:local, "report") is none
@@ -57,6 +58,8 @@ test "the verdict counts the jars that he brought down" {
   hold_for(tab, 3s)
   expect await_verdict(tab)[0] == "Plop."
   expect tab.is_visible("Jars: 5 whole, 3 broken.") and tab.is_visible("5 whole, 3 broken")
+  tab.click("Show me how")
+  expect tab.is_visible("Teacher's turn") and tab.is_visible("8 whole, 0 broken")
 }
 
 test "restarting lets go of the charm, and Space then grows him without pressing Restart again" {

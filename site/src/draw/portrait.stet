@@ -10,7 +10,7 @@ const outline = "#7d2c10"
 const belly = "M-20 -9 C-6 -3 10 -3 20 -8 C30 -6 40 -7 43 -11 C25 -14 0 -13 -20 -9 Z"
 const crest = "M18 -22 Q14 -34 8 -27 Q3 -36 -3 -27 Q-10 -34 -14 -24 Q-22 -28 -24 -18 Z"
 
-pub type Mood = content | startled | straining | dazed
+pub type Mood = content | startled | straining | offended
 
 // `stride` is how far through a step he is, in radians.
 pub fn draw_portrait(pen: Pen, stride: F64, mood: Mood, seconds: F64) {
@@ -61,9 +61,10 @@ fn draw_eye(pen: Pen, mood: Mood, seconds: F64) {
   disc(pen, 32.0, -27.0, 7.4, skin)
   stroke(pen, outline, 1.2)
   is_blinking = mood == :content and seconds.floor_mod(3.3) > 3.15
-  if mood == :dazed {
-    line(pen, [(29.0, -30.0), (35.0, -24.0)], ink, 1.6)
-    line(pen, [(35.0, -30.0), (29.0, -24.0)], ink, 1.6)
+  if mood == :offended {
+    oval(pen, 32.3, -25.6, 5.6, 2.8, "#fffdf2")
+    disc(pen, 30.5, -25.8, 2.4, ink)
+    line(pen, [(26.0, -29.0), (38.5, -27.2)], ink, 1.8)
   } else if mood == :straining or is_blinking {
     line(pen, [(28.0, -28.0), (32.0, -26.0), (36.5, -27.0)], ink, 1.6)
   } else {
@@ -79,7 +80,7 @@ fn draw_mouth(pen: Pen, mood: Mood) {
     :content =>
       line(pen, [(31.0, -15.5), (34.0, -13.2), (38.0, -12.5), (44.0, -14.0)], outline, 1.3)
     :startled => oval(pen, 39.5, -14.0, 2.6, 3.2, outline)
-    :straining | :dazed =>
+    :straining | :offended =>
       line(pen, [(33.0, -13.0), (37.0, -14.5), (40.0, -13.0), (44.0, -14.0)], outline, 1.3)
   }
 }

@@ -28,8 +28,12 @@ fn pose_of(game: Cupboard, seconds: F64) -> Pose {
     :shelf(_) if body.is_standing(game.shelves) => walking(game)
     :shelf(index) => Pose { ..flailing, pitch: game.shelves[index].tilt }
     :air => Pose { ..flailing, pitch: min(body.speed_y / 260.0, 1.3) }
-    :floor => Pose { ..flailing, y: body.y + 18.0, stride: 0.0, mood: :dazed }
-    :rim => Pose { ..flailing, x: game.tank.middle(), y: body.y + 22.0, mood: :straining }
+    :floor => Pose { ..flailing, y: body.y + 18.0, stride: 0.0, mood: :offended }
+    :rim => {
+      // His tail is longer than his head, so his middle is a little behind his feet.
+      x = game.tank.middle() + flailing.turn * 0.05 * F64(game.newt.length)
+      Pose { ..flailing, x, y: body.y + 22.0, mood: :straining }
+    }
     :water => swimming(game, seconds)
   }
 }
