@@ -1,5 +1,5 @@
 import test_tabs { TestColor, css, wait }
-import ./playing { color_at, hold_for, open_game }
+import ./playing { await_verdict, choose, color_at, hold_for, length_shown, open_game }
 
 with test_tabs
 
@@ -15,6 +15,43 @@ test "the newt is drawn where he has walked to" {
   expect is_orange(color_at(tab, 110.0, -16.0)) and not is_orange(color_at(tab, 380.0, -16.0))
   wait(2s)
   expect is_orange(color_at(tab, 380.0, -16.0)) and not is_orange(color_at(tab, 110.0, -16.0))
+}
+
+test "the newt is drawn as long as the gauge says" {
+  tab = open_game()
+  choose(tab, "Avalanche")
+  hold_for(tab, 2500ms)
+  wait(200ms)
+  tab.press("p")
+  expect length_shown(tab) == "18.8 cm"
+
+  // This measures him in centimeters along a line that only the curled tip of his tail is above.
+  var centimeters = 0
+  for x in 490..800 by 10 {
+    if color_at(tab, F64(x), -25.0).a == 255 { centimeters += 1 }
+  }
+
+  expect 17 <= centimeters <= 19
+}
+
+test "a board's label is filled by the share of its strength that's in use" {
+  tab = open_game()
+  choose(tab, "Avalanche")
+  wait(200ms)
+
+  // The label is centered at 340 and says "400 of 600 g", so the fill passes its middle.
+  expect color_at(tab, 350.0, 20.0) == TestColor { r: 0xff, g: 0x8a, b: 0x5c, a: 255 }
+  expect color_at(tab, 385.0, 20.0) == TestColor { r: 0xff, g: 0xd7, b: 0x6e, a: 255 }
+}
+
+test "a whole jar is drawn standing, and a broken one as a puddle" {
+  set_time_limit(120s)
+  tab = open_game()
+  choose(tab, "Tread Lightly")
+  hold_for(tab, 3s)
+  expect color_at(tab, 370.0, 140.0).a > 170
+  _ = await_verdict(tab)
+  expect color_at(tab, 385.0, 340.0).a == 0 and color_at(tab, 412.0, 395.0).a > 170
 }
 
 test "the wand is lit only while the charm is held" {
