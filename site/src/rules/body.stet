@@ -44,6 +44,12 @@ pub fn Body.advance(edit self, shelves: [Shelf], tank: Tank, length: Int) {
   claim if old @has_left_cupboard() { @place == old @place }
   claim if old @place is :shelf(_) { not @has_left_cupboard() }
 
+  // Only the newt can land astride a gap, and nothing falls through a board.
+  claim if old @place == :air and @place is :shelf(i) and length == 0 { shelves[i].spans(@x) }
+  claim if old @place == :air and @place is not :shelf(_) {
+    every shelf in shelves { not has_passed_through(shelf, old self, self) }
+  }
+
   match @place {
     :shelf(index) if shelves[index].is_broken => @tumble_from(shelves[index])
     :shelf(index) if shelves[index].is_tipped() => @slide(shelves[index])
@@ -52,6 +58,10 @@ pub fn Body.advance(edit self, shelves: [Shelf], tank: Tank, length: Int) {
     :water => @y = min(@y + sink_speed * tick_seconds, tank_bottom_y)
     :floor | :rim => return
   }
+}
+
+spec fn has_passed_through(shelf: Shelf, from: Body, to: Body) -> Bool {
+  shelf.spans(to.x) and from.y < shelf.surface_at(from.x) and to.y >= shelf.surface_at(to.x)
 }
 
 // On the level, a body only moves in a tick in which it's given a speed.
@@ -98,11 +108,16 @@ fn Body.fall(edit self, shelves: [Shelf], tank: Tank, length: Int) {
     }
   }
 
+  prove every shelf in shelves { not has_passed_through(shelf, old self, self) }
   if @y >= rim_y { @drop_past_rim(tank, length) }
 }
 
 // Below the rim it drops straight, so nothing gets into the tank through the glass.
 fn Body.drop_past_rim(edit self, tank: Tank, length: Int) {
+  proved require @y >= rim_y
+
+  claim @y <= old @y and identical(@x, old @x)
+
   @speed_x = 0.0
   if tank.left <= @x <= tank.right {
     @land(if length <= tank.fits() { :water } else { :rim }, rim_y)

@@ -1,6 +1,6 @@
 // The whole game. Its fields are read-only outside this file, so `tick` is the only way that it
 // changes, and the claims there cover every game that can be played.
-import ./body { Tank }
+import ./body { Body, Tank }
 import ./measures { Specks, specks }
 import ./newt { Newt }
 import ./shelf { Shelf }
@@ -44,6 +44,15 @@ pub fn Cupboard.tick(edit self, is_charmed: Bool) {
     if @shelves[i].is_broken and (old @walker.body).is_on(i) { @walker.body.place == :air }
   }
 
+  // Nor is anything else that was on it.
+  claim every i in 0..@things.size {
+    if has_lost_its_shelf((old @things)[i].body, @shelves) { @things[i].body.place == :air }
+  }
+
+  // Whatever is on a shelf, even if it has just landed, is on one that's there to bear its weight.
+  claim not has_lost_its_shelf(@walker.body, @shelves)
+  claim every thing in @things { not has_lost_its_shelf(thing.body, @shelves) }
+
   // No jar appears, vanishes or mends, and none breaks without a fall.
   claim @things.size == old @things.size
   claim every i in 0..@things.size { may_become((old @things)[i], @things[i]) }
@@ -56,8 +65,12 @@ pub fn Cupboard.tick(edit self, is_charmed: Bool) {
   @ticks += 1
 }
 
-// This is written from the brief, apart from `load_on`, so that one slip can't change both.
 spec fn is_overloaded(game: Cupboard, shelf: Int) -> Bool {
+  total_load(game, shelf) > game.shelves[shelf].strength * 10_000
+}
+
+// This is written from the brief, apart from `load_on`, so that one slip can't change both.
+spec fn total_load(game: Cupboard, shelf: Int) -> Int {
   length = if game.walker.body.place == :shelf(shelf) { Int(game.newt.length) } else { 0 }
   of_things = game.things.sum(thing => if thing.body.place == :shelf(shelf) {
     Int(thing.grams) * 10_000
@@ -65,7 +78,11 @@ spec fn is_overloaded(game: Cupboard, shelf: Int) -> Bool {
     0
   })
 
-  length * length * length + of_things > game.shelves[shelf].strength * 10_000
+  length * length * length + of_things
+}
+
+spec fn has_lost_its_shelf(body: Body, shelves: [Shelf]) -> Bool {
+  body.place is :shelf(i) and (i < 0 or i >= shelves.size or shelves[i].is_broken)
 }
 
 spec fn may_become(before: Thing, after: Thing) -> Bool {
@@ -83,6 +100,8 @@ fn Cupboard.strain_shelves(edit self) {
 
 // The weight of all that's on a shelf, whether it began there or fell there.
 pub fn Cupboard.load_on(self, shelf: Int) -> Specks {
+  claim result == total_load(self, shelf)
+
   of_newt = if @walker.body.is_on(shelf) { @newt.weight() } else { 0 }
   of_newt + @things.sum(thing => if thing.body.is_on(shelf) { thing.weight() } else { 0 })
 }

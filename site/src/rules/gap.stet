@@ -12,6 +12,8 @@ pub fn Gap.middle(self) -> F64 { (@left + @right) / 2.0 }
 
 // Every gap that a newt could grow too long for.
 pub fn narrow_gaps(shelves: [Shelf]) -> List<Gap> {
+  claim every gap in result { gap.fits() > 0 and is_between_level_shelves(gap, shelves) }
+
   var gaps = List<Gap>()
   for index, shelf in shelves {
     if not shelf.is_level() { continue }
@@ -20,6 +22,17 @@ pub fn narrow_gaps(shelves: [Shelf]) -> List<Gap> {
   }
 
   gaps
+}
+
+spec fn is_between_level_shelves(gap: Gap, shelves: [Shelf]) -> Bool {
+  is_level_at(shelves, gap.left_shelf, gap.y)
+    and shelves[gap.left_shelf].right == gap.left
+    and is_level_at(shelves, gap.right_shelf, gap.y)
+    and shelves[gap.right_shelf].left == gap.right
+}
+
+spec fn is_level_at(shelves: [Shelf], index: Int, y: F64) -> Bool {
+  0 <= index < shelves.size and shelves[index].is_level() and shelves[index].y == y
 }
 
 fn gap_after(shelves: [Shelf], left_shelf: Int) -> Gap? {
@@ -37,6 +50,9 @@ fn gap_after(shelves: [Shelf], left_shelf: Int) -> Gap? {
 // The level shelf that holds up something of this length at a point. Astride a gap, all of his
 // weight is on the nearer shelf.
 pub fn footing(shelves: [Shelf], x: F64, y: F64, length: Int) -> Int? {
+  claim if result is some(i) { is_level_at(shelves, i, y) }
+  claim if result is some(i) and length == 0 { shelves[i].spans(x) }
+
   under = shelves.find_where(shelf => shelf.is_level() and shelf.y == y and shelf.spans(x))
   if under is some(index) { return index }
 
