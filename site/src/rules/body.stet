@@ -43,6 +43,8 @@ pub fn Body.is_standing(self, shelves: [Shelf]) -> Bool {
 pub fn Body.advance(edit self, shelves: [Shelf], tank: Tank, length: Int) {
   claim if old @has_left_cupboard() { @place == old @place }
   claim if old @place is :shelf(_) { not @has_left_cupboard() }
+  claim if has_lost_its_shelf(old self, shelves) { @place == :air }
+  claim not has_lost_its_shelf(self, shelves)
 
   // Only the newt can land astride a gap, and nothing falls through a board.
   claim if old @place == :air and @place is :shelf(i) and length == 0 { shelves[i].spans(@x) }
@@ -58,6 +60,10 @@ pub fn Body.advance(edit self, shelves: [Shelf], tank: Tank, length: Int) {
     :water => @y = min(@y + sink_speed * tick_seconds, tank_bottom_y)
     :floor | :rim => return
   }
+}
+
+pub spec fn has_lost_its_shelf(body: Body, shelves: [Shelf]) -> Bool {
+  body.place is :shelf(i) and (i < 0 or i >= shelves.size or shelves[i].is_broken)
 }
 
 spec fn has_passed_through(shelf: Shelf, from: Body, to: Body) -> Bool {

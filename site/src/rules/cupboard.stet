@@ -1,10 +1,10 @@
 // The whole game. Its fields are read-only outside this file, so `tick` is the only way that it
 // changes, and the claims there cover every game that can be played.
-import ./body { Body, Tank }
+import ./body { Body, Tank, has_lost_its_shelf }
 import ./measures { Specks, specks }
 import ./newt { Newt }
 import ./shelf { Shelf }
-import ./thing { Tally, Thing, cushions_among, tally }
+import ./thing { Tally, Thing, cushions_among, has_cushion_at, tally }
 import ./walker { Walker }
 
 pub type Ending = splash | wedged | missed
@@ -57,10 +57,20 @@ pub fn Cupboard.tick(edit self, is_charmed: Bool) {
   claim @things.size == old @things.size
   claim every i in 0..@things.size { may_become((old @things)[i], @things[i]) }
 
+  // A jar breaks when it lands on a shelf or the floor with no cushion there, and only then.
+  claim every i in 0..@things.size {
+    @things[i].is_broken
+      == ((old @things)[i].is_broken or is_hard_landing((old @things)[i], @things[i], old @things))
+  }
+
   @strain_shelves()
   @newt.grow(is_charmed and not @walker.body.has_left_cupboard())
   @walker.advance(@newt, edit @things, @shelves, @tank)
   cushions = cushions_among(@things)
+  prove every body: Body {
+    has_cushion_at(@things, body) == has_cushion_at(old @things, body)
+  }
+
   for edit thing in @things { thing.advance(@shelves, @tank, cushions) }
   @ticks += 1
 }
@@ -81,14 +91,15 @@ spec fn total_load(game: Cupboard, shelf: Int) -> Int {
   length * length * length + of_things
 }
 
-spec fn has_lost_its_shelf(body: Body, shelves: [Shelf]) -> Bool {
-  body.place is :shelf(i) and (i < 0 or i >= shelves.size or shelves[i].is_broken)
-}
-
 spec fn may_become(before: Thing, after: Thing) -> Bool {
   is_same = after.kind == before.kind and after.grams == before.grams
   has_just_broken = after.is_broken and before.body.place == :air
   is_same and (after.is_broken == before.is_broken or has_just_broken)
+}
+
+spec fn is_hard_landing(before: Thing, after: Thing, things: [Thing]) -> Bool {
+  has_landed = before.body.place == :air and after.body.place is :shelf(_) | :floor
+  before.kind == :jar and has_landed and not has_cushion_at(things, after.body)
 }
 
 fn Cupboard.strain_shelves(edit self) {
@@ -127,7 +138,12 @@ pub fn Cupboard.leverage_of_things(self, shelf: Int) -> F64 {
   total
 }
 
-pub fn Cupboard.jars(self) -> Tally { tally(@things) }
+pub fn Cupboard.jars(self) -> Tally {
+  claim result.whole == @things.count(thing => thing.kind == :jar and not thing.is_broken)
+  claim result.broken == @things.count(thing => thing.kind == :jar and thing.is_broken)
+
+  tally(@things)
+}
 
 // A game isn't over until all that he knocked loose has come to rest, so that no jar is counted as
 // whole on its way down.

@@ -1,5 +1,6 @@
 import ./fittings { Fittings }
 import ./shelf { Pivot }
+import ./thing { Kind }
 
 const far_tank = Tank { left: 500.0, right: 800.0 }
 
@@ -31,6 +32,19 @@ test "what falls adds its weight to the shelf below, even in pieces" {
   expect game.load_on(1) == 1_000_000
   play(edit game, 2, length: 110)
   expect game.load_on(1) == 1_000_000 + 1_000_000 + 3_000_000 + 1_331_000
+}
+
+test "a cushion saves a falling jar, and a book, an iron or another jar doesn't" {
+  kind = each(Kind.cushion, :book, :iron, :jar)
+  var room = Fittings()
+  room.plank(0, 0.0, 800.0, 150)
+  room.jars(0, [100.0])
+  room.oak(1, 0.0, 300.0)
+  room.put(kind, 1, 100.0, 200)
+  var game = room.finish(600.0, :right, far_tank)
+  play(edit game, 2)
+  expect game.things[0].body.is_on(1)
+  expect game.things.map(thing => thing.is_broken) == [kind != :cushion, false]
 }
 
 test "he pushes a thing only once he outweighs it, and never through the wall" {

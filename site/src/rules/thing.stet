@@ -52,7 +52,14 @@ pub fn Thing.advance(edit self, shelves: [Shelf], tank: Tank, cushions: [Body]) 
   if @kind == :jar and has_hit and not is_cushioned(@body, cushions) { @is_broken = true }
 }
 
+// This is written apart from the two functions below. A cushion is 170 mm across.
+pub spec fn has_cushion_at(things: [Thing], body: Body) -> Bool {
+  any thing in things { thing.kind == :cushion and thing.body.y == body.y and thing.body.x.is_near(body.x, 85.0) }
+}
+
 pub fn cushions_among(things: [Thing]) -> List<Body> {
+  claim every body: Body { is_cushioned(body, result) == has_cushion_at(things, body) }
+
   things.filter(thing => thing.kind == :cushion).map(thing => thing.body)
 }
 

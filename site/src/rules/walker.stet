@@ -23,6 +23,10 @@ pub fn Walker.advance(
   shelves: [Shelf],
   tank: Tank,
 ) {
+  // A shove only gives a thing speed.
+  claim things.size == old things.size
+  claim every i in 0..things.size { is_at_most_shoved((old things)[i], things[i]) }
+
   if @body.is_standing(shelves) {
     @amble(newt, edit things, shelves)
   } else {
@@ -31,6 +35,11 @@ pub fn Walker.advance(
   }
 
   @body.advance(shelves, tank, newt.length)
+}
+
+spec fn is_at_most_shoved(before: Thing, after: Thing) -> Bool {
+  after.kind == before.kind and after.grams == before.grams and after.is_broken == before.is_broken
+    and identical(after.body, Body { ..before.body, speed_x: after.body.speed_x })
 }
 
 fn Walker.amble(edit self, newt: Newt, edit things: List<Thing>, shelves: [Shelf]) {
