@@ -152,7 +152,11 @@ pub fn Cupboard.ending(self) -> Ending? {
     every thing in @things { thing.body.place != :air }
   }
 
+  spec is_down = @walker.body.place is :water | :rim | :floor
+  claim (result is not none) == (is_down and every thing in @things { is_settled(self, thing) })
   claim if result == :splash { @walker.body.place == :water }
+  claim if result == :wedged { @walker.body.place == :rim }
+  claim if result == :missed { @walker.body.place == :floor }
 
   ending: Ending = match @walker.body.place {
     :water => :splash
@@ -162,6 +166,20 @@ pub fn Cupboard.ending(self) -> Ending? {
   }
 
   if @things.all(thing => @is_at_rest(thing)) { ending } else { none }
+}
+
+// This is written apart from `is_at_rest`, which tries the load on a copy of the shelf.
+spec fn is_settled(game: Cupboard, thing: Thing) -> Bool {
+  match thing.body.place {
+    :air => false
+    :floor | :rim | :water => true
+    :shelf(i) => not (has_lost_its_shelf(thing.body, game.shelves) or is_overloaded(game, i))
+      and not (game.shelves[i].is_tipped() or is_overbalanced(game, i))
+  }
+}
+
+spec fn is_overbalanced(game: Cupboard, shelf: Int) -> Bool {
+  game.shelves[shelf].pivot is some(pivot) and game.leverage_on(shelf) > F64(pivot.balances)
 }
 
 fn Cupboard.is_at_rest(self, thing: Thing) -> Bool {

@@ -93,6 +93,30 @@ test "a game doesn't end while a jar is still falling" {
   expect game.newt.length == 100
 }
 
+test "a game doesn't end while a jar stands on a shelf that's about to break or tip" {
+  will_tip = each(false, true)
+  var room = Fittings()
+  room.plank(0, 0.0, 800.0, 550)
+  room.put(:iron, 0, 300.0, 500)
+
+  // This holds the iron up for a moment, so that he's home before it reaches the jar's shelf.
+  room.plank(2, 0.0, 400.0, 400)
+  if will_tip {
+    room.seesaw(4, 0.0, 350.0, Pivot { x: 100.0, dips: :right, balances: 300 })
+  } else {
+    room.plank(4, 0.0, 350.0, 599)
+  }
+
+  room.jars(4, [100.0])
+  var game = room.finish(600.0, :right, far_tank)
+  while not game.things[0].body.is_on(2) { game.tick(false) }
+  expect game.walker.body.place == :water and game.shelves[2].is_level()
+  expect game.ending() is none and game.jars() == Tally { whole: 1 }
+  while game.ending() is none { game.tick(false) }
+  expect game.shelves[2].is_tipped() == will_tip and game.shelves[2].is_broken != will_tip
+  expect game.ending() == :splash and game.jars() == Tally { broken: 1 }
+}
+
 test "a light newt walks over a seesaw, and a heavy one rides it down" {
   var room = Fittings()
   room.oak(0, 0.0, 200.0)

@@ -18,6 +18,7 @@ pub type Shelf {
   pub readonly tilt: F64 = 0.0,
   pub readonly is_broken: Bool = false,
 }
+  claim 0.0 <= @tilt <= full_tilt
 
 pub fn Shelf.new(left: F64, right: F64, y: F64, strength: Grams, pivot: Pivot? = none) -> Shelf {
   Shelf { left, right, y, strength, pivot }
@@ -28,6 +29,8 @@ pub fn Shelf.new(left: F64, right: F64, y: F64, strength: Grams, pivot: Pivot? =
 pub fn Shelf.bear(edit self, load: Specks, leverage: F64) {
   claim @is_broken == (old @is_broken or load > specks(@strength))
   claim @strength == old @strength
+  claim @is_tipped() == (old @is_tipped()
+    or (not @is_broken and @pivot is some(pin) and leverage > F64(pin.balances)))
 
   if load > specks(@strength) { @is_broken = true }
   if @is_broken { return }

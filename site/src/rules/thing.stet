@@ -1,5 +1,5 @@
 // The jars, books, irons and cushions that stand on the shelves.
-import ./body { Body, Tank }
+import ./body { Body, Tank, has_lost_its_shelf }
 import ./measures { Grams, Specks, specks }
 import ./shelf { Shelf }
 
@@ -45,6 +45,7 @@ pub fn Thing.advance(edit self, shelves: [Shelf], tank: Tank, cushions: [Body]) 
   claim @kind == old @kind and @grams == old @grams
   claim if old @is_broken { @is_broken }
   claim if old @body.place != :air { @is_broken == old @is_broken }
+  claim if has_lost_its_shelf(old @body, shelves) { @body.place == :air }
 
   was_falling = @body.place == :air
   @body.advance(shelves, tank, 0)
