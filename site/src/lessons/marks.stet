@@ -9,8 +9,14 @@ pub data Marks { is_home: Bool, has_spared_jars: Bool, is_within_par: Bool }
 
 pub fn mark(game: Cupboard, par: Length) -> Marks {
   claim (result.stars() > 0) == (game.ending() == :splash)
-  claim if result.has_spared_jars {
-    every thing in game.things { thing.kind != :jar or not thing.is_broken }
+  claim result.is_home == (game.ending() == :splash)
+  spec are_jars_whole = every thing in game.things { thing.kind != :jar or not thing.is_broken }
+  claim result.has_spared_jars == (result.is_home and are_jars_whole)
+  claim result.is_within_par == (result.is_home and game.newt.length <= par)
+
+  // A player can't get full marks for a newt who's dry or overgrown, or with glass on the floor.
+  claim if result.stars() == 3 {
+    game.walker.body.place == :water and game.newt.length <= par and are_jars_whole
   }
 
   is_home = game.ending() == :splash
@@ -22,6 +28,8 @@ pub fn mark(game: Cupboard, par: Length) -> Marks {
 }
 
 pub fn Marks.stars(self) -> Stars {
+  claim result == Int(@is_home) + Int(@has_spared_jars) + Int(@is_within_par)
+
   [@is_home, @has_spared_jars, @is_within_par].count(is_earned => is_earned)
 }
 

@@ -17,6 +17,7 @@ test "the splash, the jars and par each earn a star" {
     == Marks { is_home: true, has_spared_jars: true, is_within_par: false }
   expect mark(finished(100.0, 400.0), 143)
     == Marks { is_home: true, has_spared_jars: false, is_within_par: true }
+  expect mark(finished(100.0, 400.0), 142).stars() == 1
   expect mark(finished(700.0, 650.0), 143).stars() == 0
 }
 
