@@ -2,9 +2,13 @@ import ./blackboard { Blackboard }
 import ./cards { Syllabus, Verdict }
 import ./charm { CharmButton }
 import ./gauges { Gauges }
+import ./lessons/attempt { Attempt }
 import ./session
 import ./stage { Stage }
 import ./toolbar { Toolbar }
+
+// Only a press of the charm's key or of a pointer can give a game a tap.
+claim never uses Attempt.tap except [charm.press_key, charm.press_pointer]
 
 view Page() {
   <main

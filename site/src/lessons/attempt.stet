@@ -20,7 +20,12 @@ pub type Attempt {
   has_unspent_tap: Bool = false,
 }
 
-pub fn Attempt.new(lesson: Lesson) -> Attempt { Attempt { game: lesson.start } }
+pub fn Attempt.new(lesson: Lesson) -> Attempt {
+  claim identical(result.game, lesson.start)
+  claim result.script.is_empty() and not result.has_unspent_tap
+
+  Attempt { game: lesson.start }
+}
 
 // An attempt that plays the lesson's solution by itself.
 pub fn Attempt.demonstration(lesson: Lesson) -> Attempt {
@@ -39,6 +44,17 @@ pub fn Attempt.tap(edit self) { @has_unspent_tap = true }
 // Returns what happened in that time.
 pub fn Attempt.advance(edit self, seconds: F64, is_held: Bool) -> List<Event> {
   claim @game.newt.length >= old @game.newt.length
+
+  // He grows only under the charm, which is a hold, a tap or the teacher's demonstration.
+  spec is_charmed = is_held or old @has_unspent_tap or not (old @script).is_empty()
+  claim if not is_charmed { @game.newt.length == old @game.newt.length }
+
+  // A tap is worth one millimeter at most, and nothing here makes a tap or starts a demonstration.
+  claim if not is_held and (old @script).is_empty() {
+    @game.newt.length + Int(@has_unspent_tap) <= old @game.newt.length + Int(old @has_unspent_tap)
+  }
+
+  claim identical(@script, old @script)
 
   var events = List<Event>()
   @spare_seconds += seconds

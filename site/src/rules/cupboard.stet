@@ -27,6 +27,13 @@ pub fn Cupboard.tick(edit self, is_charmed: Bool) {
   claim @newt.length >= old @newt.length
   claim if not is_charmed { @newt.length == old @newt.length }
 
+  // A fresh charm always works, while he's in the cupboard and has room to grow.
+  claim if is_charmed
+      and not (old @newt).is_growing()
+      and old @walker.body.place is :shelf(_) | :air {
+    @newt.length == min(old @newt.length + 1, 400)
+  }
+
   // Once he's home, holding on too long can't spoil it.
   claim if old @walker.body.place == :water {
     @walker.body.place == :water and @newt.length == old @newt.length

@@ -29,8 +29,9 @@ pub fn Shelf.new(left: F64, right: F64, y: F64, strength: Grams, pivot: Pivot? =
 pub fn Shelf.bear(edit self, load: Specks, leverage: F64) {
   claim @is_broken == (old @is_broken or load > specks(@strength))
   claim @strength == old @strength
-  claim @is_tipped() == (old @is_tipped()
-    or (not @is_broken and @pivot is some(pin) and leverage > F64(pin.balances)))
+  claim @is_tipped()
+    == (old @is_tipped()
+      or (not @is_broken and @pivot is some(pin) and leverage > F64(pin.balances)))
 
   if load > specks(@strength) { @is_broken = true }
   if @is_broken { return }

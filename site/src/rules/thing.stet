@@ -55,7 +55,9 @@ pub fn Thing.advance(edit self, shelves: [Shelf], tank: Tank, cushions: [Body]) 
 
 // This is written apart from the two functions below. A cushion is 170 mm across.
 pub spec fn has_cushion_at(things: [Thing], body: Body) -> Bool {
-  any thing in things { thing.kind == :cushion and thing.body.y == body.y and thing.body.x.is_near(body.x, 85.0) }
+  any thing in things {
+    thing.kind == :cushion and thing.body.y == body.y and thing.body.x.is_near(body.x, 85.0)
+  }
 }
 
 pub fn cushions_among(things: [Thing]) -> List<Body> {

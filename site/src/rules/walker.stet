@@ -38,7 +38,9 @@ pub fn Walker.advance(
 }
 
 spec fn is_at_most_shoved(before: Thing, after: Thing) -> Bool {
-  after.kind == before.kind and after.grams == before.grams and after.is_broken == before.is_broken
+  after.kind == before.kind
+    and after.grams == before.grams
+    and after.is_broken == before.is_broken
     and identical(after.body, Body { ..before.body, speed_x: after.body.speed_x })
 }
 
