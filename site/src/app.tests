@@ -1,9 +1,16 @@
-import test_tabs { TestColor, css, wait }
+import test_tabs { BrowserTab, TestColor, css, wait }
 import ./playing { await_verdict, choose, color_at, hold_for, length_shown, open_game }
 
 with test_tabs
 
 fn is_orange(color: TestColor) -> Bool { color.r > 180 and color.b < 110 and color.a == 255 }
+
+// Whether a short line across this point is opaque, and has both light and dark in it.
+fn has_writing_at(tab: BrowserTab, x: F64, y: F64) -> Bool {
+  colors = List.filled_by(16, step => color_at(tab, x - 15.0 + 2.0 * F64(step), y))
+  greens = colors.map(color => color.g).sorted()
+  colors.all(color => color.a > 190) and greens[15] - greens[0] > 50
+}
 
 test "the tank is drawn at the foot of the cupboard" {
   water = color_at(open_game(), 367.0, 1010.0)
@@ -42,6 +49,26 @@ test "a board's label is filled by the share of its strength that's in use" {
   // The label is centered at 340 and says "400 of 600 g", so the fill passes its middle.
   expect color_at(tab, 350.0, 20.0) == TestColor { r: 0xff, g: 0x8a, b: 0x5c, a: 255 }
   expect color_at(tab, 385.0, 20.0) == TestColor { r: 0xff, g: 0xd7, b: 0x6e, a: 255 }
+}
+
+// The claims in draw/ say what each figure is, but not that it can be seen. Each of these places is
+// one flat color, apart from what's written there.
+test "the figures can be seen on a board, each kind of thing, a label and his tag" {
+  set_time_limit(120s)
+  tab = open_game()
+  choose(tab, "Avalanche")
+  tab.press("p")
+  expect has_writing_at(tab, 100.0, 18.0)                                         // An oak board
+  expect has_writing_at(tab, 740.0, 176.0)                                        // A jar
+  expect has_writing_at(tab, 255.0, 179.0)                                        // A book
+  expect has_writing_at(tab, 340.0, 375.0)                                        // An iron
+  expect has_writing_at(tab, 340.0, 633.0)                                        // A label
+  expect has_writing_at(tab, 480.0, -63.0) and has_writing_at(tab, 570.0, -63.0)  // His tag
+  expect not has_writing_at(tab, 560.0, 18.0)                                     // Bare oak
+
+  choose(tab, "Soft Landing")
+  expect has_writing_at(tab, 225.0, -18.0)  // A cushion
+  expect has_writing_at(tab, 175.0, 217.0)  // A blue board
 }
 
 test "a whole jar is drawn standing, and a broken one as a puddle" {

@@ -21,6 +21,10 @@ pub fn wood_of(shelf: Shelf) -> Wood {
 
 // `strain` is the share of its strength that's in use.
 pub fn draw_shelf(pen: Pen, shelf: Shelf, strain: F64, seconds: F64) {
+  // A board's edge gives its true strength. One that's weaker than oak has a label for that.
+  claim before write(text: text) { text == "{Int(shelf.strength).with_commas()} g" }
+  claim if not shelf.is_broken and shelf.strength >= 5000 { write.calls.size == 1 }
+
   if shelf.pivot is some(pivot) {
     if not shelf.is_broken { draw_seesaw(pen, shelf, pivot, strain) }
     return

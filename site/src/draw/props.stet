@@ -16,6 +16,10 @@ const glass_edge = "#dff4ffb0"
 pub fn potion_of(index: Int) -> Str { potions[index.floor_mod(potions.size)] }
 
 pub fn draw_thing(pen: Pen, game: Cupboard, index: Int, seconds: F64) {
+  // Each thing has its true weight written on it, until it's smashed.
+  claim before write(text: text) { text == "{Int(game.things[index].grams).with_commas()} g" }
+  claim if not game.things[index].is_broken { write.calls.size == 1 }
+
   thing = game.things[index]
   (x, y) = base_of(thing, game)
   weight = weight_text(thing.weight())

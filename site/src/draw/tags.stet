@@ -25,6 +25,12 @@ fn draw_calipers(pen: Pen, gap: Gap) {
 }
 
 fn draw_label(pen: Pen, label: Label) {
+  claim before write(text: written) {
+    if label.limit is :length(true) { written == "✕ {label.text}" } else { written == label.text }
+  }
+
+  claim write.calls.size == 1
+
   text = if label.limit == :length(true) { "✕ {label.text}" } else { label.text }
   set_font(pen, font_size)
   width = pen.measure_text(text).width + 22.0
@@ -46,6 +52,19 @@ fn draw_label(pen: Pen, label: Label) {
 
 // His figures follow him about, so that the player needn't look away to read them.
 pub fn draw_newt_tag(pen: Pen, game: Cupboard) {
+  // It gives his length, and then its cube in grams, rounded up.
+  spec length = game.newt.length
+  spec grams = (length * length * length + 9_999) / 10_000
+  claim before write(text: text) {
+    if write.calls.size == 0 {
+      text == length_text(length)
+    } else {
+      text == "{grams.with_commas()} g"
+    }
+  }
+
+  claim if game.walker.body.is_standing(game.shelves) { write.calls.size == 2 }
+
   body = game.walker.body
   if not body.is_standing(game.shelves) { return }
   x = body.x.clamp(104.0, cupboard_width - 104.0)

@@ -44,3 +44,12 @@ expect weight_text(weight_at(200)) == "800 g"
 expect weight_text(weight_at(400)) == "6,400 g"
 expect length_text(200) == "20.0 cm"
 expect short_length_text(200) == "20 cm" and short_length_text(205) == "20.5 cm"
+
+test "every length up to the cupboard's width reads as its exact millimeters" {
+  for millimeters in 0..=800 {
+    (whole, tenths) = (millimeters / 10, millimeters % 10)
+    expect length_text(millimeters) == "{whole}.{tenths} cm"
+    expect short_length_text(millimeters)
+      == if tenths == 0 { "{whole} cm" } else { "{whole}.{tenths} cm" }
+  }
+}
