@@ -1,5 +1,5 @@
 // What the cupboard's labels say, and where they hang. The player plans by these figures.
-import ../rules/cupboard { Cupboard }
+import ../rules/cupboard { Cupboard, total_load }
 import ../rules/fittings { oak_strength }
 import ../rules/gap { narrow_gaps }
 import ../rules/measures { short_length_text, shown_grams, specks, weight_text }
@@ -13,6 +13,12 @@ pub data Label { subject: Text, text: Text, x: F64, y: F64, limit: Limit }
 
 // They're in order from the top down.
 pub fn labels_of(game: Cupboard) -> List<Label> {
+  claim every i in 0..game.shelves.size {
+    if needs_load_label(game, i) {
+      any label in result { gives_load(label, game, i) }
+    }
+  }
+
   var labels = List<Label>()
   for index in 0..game.shelves.size {
     if shelf_label(game, index) is some(label) { labels.push(label) }
@@ -32,13 +38,32 @@ pub fn labels_of(game: Cupboard) -> List<Label> {
   labels.sorted_by(label => (label.y, label.x))
 }
 
+// Every unbroken board does, except oak that's under three quarters of its 5,000 g.
+spec fn needs_load_label(game: Cupboard, index: Int) -> Bool {
+  shelf = game.shelves[index]
+  not shelf.is_broken and (shelf.strength != 5000 or total_load(game, index) >= 3750 * 10_000)
+}
+
+spec fn gives_load(label: Label, game: Cupboard, index: Int) -> Bool {
+  grams = (total_load(game, index) + 9_999) / 10_000
+  strength = Int(game.shelves[index].strength)
+  0 <= grams <= Int.max_value()
+    and label.text == "{grams.with_commas()} of {strength.with_commas()} g"
+}
+
 fn opening_label(game: Cupboard, subject: Str, fits: Int, x: F64, y: F64) -> Label {
+  claim result.limit == :length(game.newt.length > fits)
+
   text = "fits {short_length_text(fits)}"
   Label { subject, text, x, y, limit: :length(game.newt.length > fits) }
 }
 
 // Oak has its strength written on its edge, and only needs a label when it's in danger.
 fn shelf_label(game: Cupboard, index: Int) -> Label? {
+  claim if needs_load_label(game, index) {
+    result is some(label) and gives_load(label, game, index)
+  }
+
   shelf = game.shelves[index]
   if shelf.is_broken { return none }
   strain = game.strain_on(index)

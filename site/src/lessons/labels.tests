@@ -1,3 +1,5 @@
+import ../rules/body { Tank }
+import ../rules/fittings { Fittings }
 import ./lesson { calls_for_charm }
 import ./syllabus { lessons }
 
@@ -36,4 +38,37 @@ test "a board on top tips once his tag reads the weight on its label" {
   grams = game.shelves[1].pivot?.balances else panic("the second board should tip")
   for _ in 0..2400 { game.tick(shown_grams(game.newt.weight()) < grams) }
   expect game.shelves[1].is_tipped()
+}
+
+test "a pair of jars, a gap and the tank all show as outgrown just when he can't get through" {
+  length = each(119, 120, 121)
+  var room = Fittings()
+  room.oak(0, 0.0, 600.0)
+  room.jar_pair(0, 400.0, 120)
+  room.oak(0, 660.0, 800.0)
+  var game = room.finish(60.0, :right, Tank { left: 560.0, right: 680.0 })
+  while game.newt.length < length { game.tick(true) }
+  limit = Limit.length(length == 121)
+  expect labels_of(game).map(label => (label.subject, label.text, label.limit)) == [
+    ("Pair of jars", "fits 12 cm", limit),
+    ("Gap", "fits 12 cm", limit),
+    ("Tank", "fits 12 cm", limit),
+  ]
+
+  // The pair weighs more than he does, so he turns back if he doesn't fit.
+  for _ in 0..1200 { game.tick(false) }
+  expect (game.ending() == :splash) == (length <= 120)
+  expect (game.walker.body.x > 400.0) == (length <= 120)
+}
+
+test "oak has a label from three quarters of its strength until it breaks" {
+  // He adds 100 g to the iron.
+  (iron, label) =
+    each((3649, ""), (3650, "3,750 of 5,000 g"), (4900, "5,000 of 5,000 g"), (4901, ""))
+  var room = Fittings()
+  room.oak(0, 0.0, 800.0)
+  room.put(:iron, 0, 700.0, u16(iron))
+  var game = room.finish(100.0, :right, Tank { left: 0.0, right: 300.0 })
+  game.tick(false)
+  expect labels_of(game).filter(it => it.subject == "Board").map(it => it.text).join("") == label
 }

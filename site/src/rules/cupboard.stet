@@ -87,7 +87,7 @@ spec fn is_overloaded(game: Cupboard, shelf: Int) -> Bool {
 }
 
 // This is written from the brief, apart from `load_on`, so that one slip can't change both.
-spec fn total_load(game: Cupboard, shelf: Int) -> Int {
+pub spec fn total_load(game: Cupboard, shelf: Int) -> Int {
   length = if game.walker.body.place == :shelf(shelf) { Int(game.newt.length) } else { 0 }
   of_things = game.things.sum(thing => if thing.body.place == :shelf(shelf) {
     Int(thing.grams) * 10_000
