@@ -39,6 +39,11 @@ pub fn Cupboard.tick(edit self, is_charmed: Bool) {
     @walker.body.place == :water and @newt.length == old @newt.length
   }
 
+  // He gets into the tank only if he fits, and is wedged on its rim only if he doesn't.
+  claim if @walker.body.place != old @walker.body.place and @walker.body.place is :water | :rim {
+    (@walker.body.place == :water) == (@newt.length <= @tank.fits())
+  }
+
   // A shelf breaks when its load exceeds its marked strength, and at no other time.
   claim @shelves.size == old @shelves.size
   claim every i in 0..@shelves.size { @shelves[i].strength == (old @shelves)[i].strength }
