@@ -89,8 +89,9 @@ fn Body.tumble_from(edit self, shelf: Shelf) {
 
 fn Body.slide(edit self, shelf: Shelf) {
   if shelf.downhill() is some(side) and not shelf.is_swinging() {
+    // This ignores the wall's margin, which could hold a body on the board's end for ever.
     @speed_x = side.sign * slide_speed
-    @drift()
+    @x += @speed_x * tick_seconds
     if not shelf.spans(@x) { @place = :air }
   }
 
@@ -132,8 +133,10 @@ fn Body.drop_past_rim(edit self, tank: Tank, length: Int) {
   }
 }
 
+// A body stops short of the wall, but one that has slid nearer than that isn't pulled back.
 fn Body.drift(edit self) {
-  @x = (@x + @speed_x * tick_seconds).clamp(wall_margin, cupboard_width - wall_margin)
+  (leftmost, rightmost) = (min(@x, wall_margin), max(@x, cupboard_width - wall_margin))
+  @x = (@x + @speed_x * tick_seconds).clamp(leftmost, rightmost)
 }
 
 fn Body.land(edit self, place: Place, y: F64) { self = Body { x: @x, y, place } }

@@ -1,4 +1,5 @@
 import ./shelf { Pivot }
+import ./space { Side }
 
 const tank = Tank { left: 100.0, right: 400.0 }
 
@@ -46,4 +47,12 @@ test "what lands on a tipped board slides off its low end" {
   expect dropped(650.0, [board], 100).place == :shelf(0)
   for _ in 0..60 { board.bear(0, 2.0) }
   expect dropped(650.0, [board], 100).place == :water
+}
+
+test "what slides toward a wall still leaves the board" {
+  (left, dips) = each((0.0, Side.left), (600.0, Side.right))
+  pivot = Pivot { x: left + 100.0, dips, balances: 1 }
+  var board = Shelf(left, left + 200.0, 200.0, 900, pivot: pivot)
+  for _ in 0..60 { board.bear(0, 2.0) }
+  expect dropped(pivot.x, [board], 100).place == :floor
 }

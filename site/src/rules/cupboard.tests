@@ -1,6 +1,8 @@
 import ./fittings { Fittings }
 import ./shelf { Pivot }
-import ./thing { Kind }
+import ./measures { Length }
+import ./space { Side }
+import ./thing { Kind, Lane }
 
 const far_tank = Tank { left: 500.0, right: 800.0 }
 
@@ -127,4 +129,67 @@ test "a light newt walks over a seesaw, and a heavy one rides it down" {
   expect game.shelves[1].is_level()
   play(edit game, 20, length: 127)
   expect game.shelves[1].is_tipped() and game.ending() == :splash
+}
+
+// A generated cupboard has five rows of four bays, each 200 mm wide. Weights are in steps of 100 g,
+// so that a load often equals a strength.
+type Hundreds = Int where 1 <= it <= 12
+type Board = missing | plank(Hundreds) | short_plank(Hundreds) | seesaw(Side, Hundreds)
+data Bay { board: Board, kind: Kind, weight: Hundreds?, is_at_back: Bool }
+type Bays = List<Bay> where 1 <= it.size <= 20
+
+fn furnished(bays: Bays) -> Cupboard {
+  var room = Fittings()
+  room.plank(0, 0.0, 200.0, 900)
+  for index in 1..20 {
+    (bay, row, left) = (bays[index % bays.size], index / 4, F64(index % 4) * 200.0)
+    match bay.board {
+      :missing => continue
+      :plank(strength) => room.plank(row, left, left + 200.0, u16(strength * 100))
+      :short_plank(strength) => room.plank(row, left, left + 130.0, u16(strength * 100))
+      :seesaw(dips, balances) => {
+        pivot = Pivot { x: left + 100.0, dips, balances: u16(balances * 100) }
+        room.seesaw(row, left, left + 200.0, pivot)
+      }
+    }
+
+    weight = bay.weight else continue
+    lane: Lane = if bay.is_at_back { :back } else { :middle }
+    room.put(bay.kind, row, left + 70.0, u16(weight * 100), lane: lane)
+  }
+
+  room.finish(100.0, :right, far_tank)
+}
+
+// Loads go by a body's `place`, so this checks it against where the body really is.
+fn is_where_it_weighs(body: Body, shelves: [Shelf], overhang: F64) -> Bool {
+  :shelf(index) = body.place else return true
+  shelf = shelves[index]
+  var surface = shelf.y
+  if shelf.pivot is some(pivot) {
+    surface += (body.x - pivot.x) * pivot.dips.sign * shelf.tilt.tan()
+  }
+
+  shelf.left - overhang <= body.x <= shelf.right + overhang and body.y.is_near(surface, 0.001)
+}
+
+test "in any cupboard, things weigh on the board under them, and an ending is final" (
+  bays: Bays,
+  length: Length,
+) {
+  set_time_limit(120s)
+  var game = furnished(bays)
+  while game.ending() is none and game.ticks < 3600 {
+    game.tick(game.newt.length < length or game.ticks > 900)
+
+    // His feet span half of his length, and he weighs on the nearer side of a gap.
+    expect is_where_it_weighs(game.walker.body, game.shelves, F64(game.newt.length) / 4.0)
+    expect game.things.all(thing => is_where_it_weighs(thing.body, game.shelves, 0.0))
+  }
+
+  ended = copy game
+  expect ended.ending() is not none
+  play(edit game, 2, length: 400)
+  expect game.ending() == ended.ending() and game.jars() == ended.jars()
+  expect game.shelves == ended.shelves and game.newt.length == ended.newt.length
 }
