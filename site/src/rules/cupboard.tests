@@ -131,6 +131,18 @@ test "a light newt walks over a seesaw, and a heavy one rides it down" {
   expect game.shelves[1].is_tipped() and game.ending() == :splash
 }
 
+test "the pieces of a fallen jar tip a board, if they outweigh its counterweight" {
+  // They land halfway out, where 100 g counts for 50.
+  balances = each(49, 50)
+  var room = Fittings()
+  room.plank(0, 0.0, 800.0, 150)
+  room.jars(0, [200.0])
+  room.seesaw(1, 0.0, 300.0, Pivot { x: 100.0, dips: :right, balances: u16(balances) })
+  var game = room.finish(600.0, :right, far_tank)
+  play(edit game, 2)
+  expect game.jars() == Tally { broken: 1 } and game.shelves[1].is_tipped() == (balances == 49)
+}
+
 // A generated cupboard has five rows of four bays, each 200 mm wide. Weights are in steps of 100 g,
 // so that a load often equals a strength.
 type Hundreds = Int where 1 <= it <= 12

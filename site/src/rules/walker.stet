@@ -27,6 +27,11 @@ pub fn Walker.advance(
   claim things.size == old things.size
   claim every i in 0..things.size { is_at_most_shoved((old things)[i], things[i]) }
 
+  // He shoves only what's in his way and lighter than himself, so never jars that he fits between.
+  claim every i in 0..things.size {
+    identical(things[i], (old things)[i]) or can_push(old @body, newt, (old things)[i])
+  }
+
   if @body.is_standing(shelves) {
     @amble(newt, edit things, shelves)
   } else {
@@ -42,6 +47,21 @@ spec fn is_at_most_shoved(before: Thing, after: Thing) -> Bool {
     and after.grams == before.grams
     and after.is_broken == before.is_broken
     and identical(after.body, Body { ..before.body, speed_x: after.body.speed_x })
+}
+
+spec fn can_push(body: Body, newt: Newt, thing: Thing) -> Bool {
+  is_lighter = Int(thing.grams) * 10_000 < newt.length * newt.length * newt.length
+  is_lighter and is_obstacle(body, newt, thing)
+}
+
+spec fn is_obstacle(body: Body, newt: Newt, thing: Thing) -> Bool {
+  can_pass = match thing.lane {
+    :back => true
+    :middle => false
+    :far(fits) | :near(fits) => newt.length <= fits
+  }
+
+  thing.body.place is :shelf(_) and thing.body.y == body.y and not thing.is_broken and not can_pass
 }
 
 fn Walker.amble(edit self, newt: Newt, edit things: List<Thing>, shelves: [Shelf]) {
@@ -71,6 +91,10 @@ fn Walker.turn_round(edit self, too_heavy: Specks?) {
 type Row { members: List<Int> = [], weight: Specks = 0, is_at_wall: Bool = false }
 
 fn Walker.row_ahead(self, newt: Newt, things: [Thing], shelves: [Shelf]) -> Row {
+  claim every i in result.members {
+    0 <= i < things.size and is_obstacle(@body, newt, things[i]) and things[i].weight() <= result.weight
+  }
+
   var row = Row {}, reach = 0.42 * F64(newt.length)
   for index in @obstacles(newt, things, shelves) {
     thing = things[index]
@@ -88,6 +112,8 @@ fn Walker.row_ahead(self, newt: Newt, things: [Thing], shelves: [Shelf]) -> Row 
 // The things ahead that he can't slip past, with the nearest first. If he has landed on top of one,
 // it isn't ahead of him, and he just walks off it.
 fn Walker.obstacles(self, newt: Newt, things: [Thing], shelves: [Shelf]) -> List<Int> {
+  claim every i in result { 0 <= i < things.size and is_obstacle(@body, newt, things[i]) }
+
   var found = List<Int>()
   for index, thing in things {
     is_ahead = thing.body.y == @body.y and @distance_to_edge(thing) > 0.0
