@@ -55,3 +55,17 @@ test "each jar that breaks is heard once, though its pieces fall again" {
   expect events.count(event => event is :smashed(_, _)) == 3 and attempt.game.jars().broken == 3
   expect attempt.recent.is_empty()
 }
+
+test "in Soft Landing's demonstration, each board tips once and the cushion catches the jar" {
+  var attempt = Attempt.demonstration(lessons[8])
+  events = attempt.advance(40.0, false)
+  told = events.filter(event => event is :tipped | :cushioned | :smashed(_, _))
+  expect told.filter_map(event => event.remark(attempt.game))
+    == ["Over it tips!", "Over it tips!", "The cushion caught it."]
+}
+
+test "time goes on after the splash, so that he sinks and swims" {
+  var attempt = Attempt.demonstration(lessons[9])
+  _ = attempt.advance(20.004, false)
+  expect attempt.game.ending() == :splash and attempt.game.ticks == 2400
+}

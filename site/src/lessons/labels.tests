@@ -1,5 +1,6 @@
 import ../rules/body { Tank }
 import ../rules/fittings { Fittings }
+import ../rules/shelf { Pivot }
 import ./lesson { calls_for_charm }
 import ./syllabus { lessons }
 
@@ -71,4 +72,34 @@ test "oak has a label from three quarters of its strength until it breaks" {
   var game = room.finish(100.0, :right, Tank { left: 0.0, right: 300.0 })
   game.tick(false)
   expect labels_of(game).filter(it => it.subject == "Board").map(it => it.text).join("") == label
+}
+
+test "each label in the final exam hangs under what it's about" {
+  // The first is near the end that dips, which is at 240. The others are under the middle.
+  expect labels_after(11, 0).map(label => (label.x, label.y)) == [
+    (328.0, 46.0), (680.0, 232.0), (440.0, 248.0), (310.0, 432.0), (475.0, 476.0), (370.0, 832.0),
+    (330.0, 1150.0),
+  ]
+}
+
+test "a blue board's label fills as he walks out, and goes once it has tipped" {
+  var room = Fittings()
+  room.seesaw(0, 0.0, 600.0, Pivot { x: 200.0, dips: :right, balances: 50 })
+  var game = room.finish(300.0, :right, Tank { left: 0.0, right: 300.0 })
+
+  // A quarter of the way out, his 100 g counts for 25.
+  expect labels_of(game).map(label => label.limit) == [:weight(0.5), :length(false)]
+  for _ in 0..120 { game.tick(false) }
+  expect labels_of(game).map(label => label.subject) == ["Tank"]
+}
+
+test "a pair of jars loses its label when it's smashed" {
+  var room = Fittings()
+  room.plank(0, 0.0, 800.0, 200)
+  room.jar_pair(0, 600.0, 150)
+  room.oak(1, 0.0, 800.0)
+  var game = room.finish(100.0, :right, Tank { left: 0.0, right: 300.0 })
+  expect labels_of(game).map(label => label.subject) == ["Board", "Pair of jars", "Tank"]
+  for _ in 0..120 { game.tick(false) }
+  expect labels_of(game).map(label => label.subject) == ["Tank"]
 }

@@ -92,7 +92,9 @@ type Row { members: List<Int> = [], weight: Specks = 0, is_at_wall: Bool = false
 
 fn Walker.row_ahead(self, newt: Newt, things: [Thing], shelves: [Shelf]) -> Row {
   claim every i in result.members {
-    0 <= i < things.size and is_obstacle(@body, newt, things[i]) and things[i].weight() <= result.weight
+    0 <= i < things.size
+      and is_obstacle(@body, newt, things[i])
+      and things[i].weight() <= result.weight
   }
 
   var row = Row {}, reach = 0.42 * F64(newt.length)
