@@ -1,4 +1,5 @@
 import test_tabs { BrowserTab, TestColor, css, wait }
+import ./lessons/syllabus { lessons }
 import ./playing { await_verdict, choose, color_at, hold_for, length_shown, open_game }
 
 with test_tabs
@@ -69,6 +70,24 @@ test "the figures can be seen on a board, each kind of thing, a label and his ta
   choose(tab, "Soft Landing")
   expect has_writing_at(tab, 225.0, -18.0)  // A cushion
   expect has_writing_at(tab, 175.0, 217.0)  // A blue board
+}
+
+test "every jar that's counted is drawn, and so are both of a pair" {
+  set_time_limit(120s)
+  tab = open_game()
+  for jar in lessons[0].start.things { expect has_writing_at(tab, jar.body.x, jar.body.y - 24.0) }
+  choose(tab, "Between the Jars")
+  expect has_writing_at(tab, 327.0, 188.0) and has_writing_at(tab, 377.0, 172.0)
+}
+
+test "what falls into the tank is drawn on its bottom" {
+  set_time_limit(120s)
+  tab = open_game()
+  choose(tab, "Avalanche")
+  expect not has_writing_at(tab, 340.0, 1089.0)
+  hold_for(tab, 2500ms)
+  _ = await_verdict(tab)
+  expect has_writing_at(tab, 340.0, 1089.0)
 }
 
 test "a whole jar is drawn standing, and a broken one as a puddle" {

@@ -37,6 +37,22 @@ test "a game that's over par loses that star, but not one that was earned before
   expect tab.is_visible("4 of 36 stars")
 }
 
+test "broken jars cost a star, and so does passing the blackboard's length, on the card and when saved" {
+  set_time_limit(120s)
+  is_within_par = each(true, false)
+  tab = open_game()
+  choose(tab, "The Final Exam")
+  expect tab.is_visible("For ★★★, splash down at 23 cm or less with no jar broken.")
+  hold_for(tab, if is_within_par { 3200ms } else { 3700ms })
+  size = if is_within_par { "21.6 cm and 1,008 g" } else { "23.6 cm and 1,315 g" }
+  expect await_verdict(tab) == ["Splash!", "He's home, at {size}.", "Jars: 3 whole, 3 broken."]
+  expect tab.texts(css(".earned")).join(", ")
+    == if is_within_par { "Back in his tank, 23 cm or less" } else { "Back in his tank" }
+  expect tab.stored(:local, "report")
+    == if is_within_par { `{"best":[[11,2]]}` } else { `{"best":[[11,1]]}` }
+  expect tab.texts(css(".verdict button")) == ["Try again", "See your report"]
+}
+
 test "never letting go wedges him, and the held key doesn't dismiss the verdict" {
   set_time_limit(120s)
   tab = open_game()

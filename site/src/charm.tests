@@ -1,5 +1,5 @@
 import test_tabs { css, wait }
-import ./playing { is_growing, open_game }
+import ./playing { is_growing, length_shown, open_game }
 
 with test_tabs
 
@@ -58,4 +58,15 @@ test "a right click casts nothing" {
   tab.right_click("Hold to grow")
   wait(300ms)
   expect tab.is_visible("10.0 cm")
+}
+
+test "a page that stalls under the charm doesn't grow him for all the time that was lost" {
+  tab = open_game()
+  tab.set_frame_rate(1)
+  tab.key_down("space")
+  wait(2s)
+  tab.key_up("space")
+
+  // Two smooth seconds would make him 16.8 cm.
+  expect length_shown(tab).starts_with("10.") and length_shown(tab) != "10.0 cm"
 }
