@@ -56,7 +56,7 @@ pub fn Cupboard.tick(edit self, is_charmed: Bool) {
     if @shelves[i].is_broken and (old @walker.body).is_on(i) { @walker.body.place == :air }
   }
 
-  // Nor is anything else that was on it.
+  // Nor is anything else: all that was on it falls.
   claim every i in 0..@things.size {
     if has_lost_its_shelf((old @things)[i].body, @shelves) { @things[i].body.place == :air }
   }

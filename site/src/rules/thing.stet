@@ -46,6 +46,7 @@ pub fn Thing.advance(edit self, shelves: [Shelf], tank: Tank, cushions: [Body]) 
   claim if old @is_broken { @is_broken }
   claim if old @body.place != :air { @is_broken == old @is_broken }
   claim if has_lost_its_shelf(old @body, shelves) { @body.place == :air }
+  claim not has_lost_its_shelf(@body, shelves)
 
   was_falling = @body.place == :air
   @body.advance(shelves, tank, 0)
