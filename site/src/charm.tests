@@ -1,5 +1,5 @@
 import test_tabs { css, wait }
-import ./playing { is_growing, length_shown, open_game }
+import ./playing { hold_for, is_growing, length_shown, open_game }
 
 with test_tabs
 
@@ -69,4 +69,22 @@ test "a page that stalls under the charm doesn't grow him for all the time that 
 
   // Two smooth seconds would make him 16.8 cm.
   expect length_shown(tab).starts_with("10.") and length_shown(tab) != "10.0 cm"
+}
+
+test "a tap adds one millimeter after a pause that interrupted a hold" {
+  tab = open_game()
+  tab.key_down("space")
+  wait(1s)
+  tab.press("p")
+  tab.key_up("space")
+  expect length_shown(tab) == "12.8 cm"
+  hold_for(tab, 200ms)
+  expect not is_growing(tab) and length_shown(tab) == "12.9 cm"
+}
+
+test "two taps within one slow frame add two millimeters" {
+  tab = open_game()
+  tab.press("space")
+  tab.press("space")
+  expect not is_growing(tab) and length_shown(tab) == "10.2 cm"
 }
