@@ -56,6 +56,11 @@ pub fn Attempt.advance(edit self, seconds: F64, is_held: Bool) -> List<Event> {
 
   claim identical(@script, old @script)
 
+  // Nor is a tap lost, while he's in the cupboard and has room to grow.
+  claim if @game.walker.body.place is :shelf(_) | :air and @game.newt.length < 400 {
+    @game.newt.length + Int(@has_unspent_tap) >= old @game.newt.length + Int(old @has_unspent_tap)
+  }
+
   var events = List<Event>()
   @spare_seconds += seconds
   while @spare_seconds >= tick_seconds {

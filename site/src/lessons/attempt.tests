@@ -1,3 +1,4 @@
+import ../rules/fittings { Fittings }
 import ./syllabus { lessons }
 
 test "the game plays the same at any frame rate" {
@@ -14,6 +15,34 @@ test "a tap between two frames still adds a millimeter" {
   _ = attempt.advance(0.001, false)
   _ = attempt.advance(1.0, false)
   expect attempt.game.newt.length == 101
+}
+
+// These are in ticks. No tick need pass between two presses, as in a pause or a slow frame.
+type TapTicks = Int where 0 <= it <= 24
+type RestTicks = Int where 0 <= it <= 3
+
+fn pass_ticks(edit attempt: Attempt, ticks: Int, is_held: Bool) {
+  for _ in 0..ticks { _ = attempt.advance(tick_seconds, is_held) }
+}
+
+test "each tap adds just one millimeter, whatever press came before it" (
+  first_hold: u8,
+  taps: List<(RestTicks, TapTicks)>,
+) {
+  var room = Fittings()
+  room.plank(0, 0.0, 800.0, 7000)
+  start = room.finish(400.0, :right, lessons[0].start.tank)
+  var attempt = Attempt(Lesson { ..lessons[0], start })
+  pass_ticks(edit attempt, first_hold, true)
+  length = copy attempt.game.newt.length
+  for (rested, held) in taps {
+    pass_ticks(edit attempt, rested, false)
+    attempt.tap()
+    pass_ticks(edit attempt, held, true)
+  }
+
+  pass_ticks(edit attempt, 600, false)
+  expect attempt.game.newt.length == min(length + taps.size, 400)
 }
 
 // Each new remark in a game in which he's grown to `length` straight away.
