@@ -88,3 +88,12 @@ test "two taps within one slow frame add two millimeters" {
   tab.press("space")
   expect not is_growing(tab) and length_shown(tab) == "10.2 cm"
 }
+
+test "a finger that joins a hold doesn't change how fast he grows" {
+  tab = open_game()
+  tab.key_down("space")
+  wait(500ms)
+  tab.finger_down(css("#scene"), 600.0, 400.0)
+  wait(500ms)
+  expect length_shown(tab) == "12.8 cm"
+}

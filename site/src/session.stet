@@ -54,8 +54,8 @@ pub fn hold(source: Hold) {
   sound.wake()
   if @attempt.is_demonstration() { return restart() }
   @is_paused = false
+  if @holds.is_empty() { @attempt.tap() }
   @holds.add(source)
-  @attempt.tap()
 }
 
 pub fn release(source: Hold) {

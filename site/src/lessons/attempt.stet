@@ -17,12 +17,12 @@ pub type Attempt {
   script: List<Cue> = [],
   idle_turns: Int = 0,
   spare_seconds: F64 = 0.0,
-  has_unspent_tap: Bool = false,
+  unspent_taps: Size = 0,
 }
 
 pub fn Attempt.new(lesson: Lesson) -> Attempt {
   claim identical(result.game, lesson.start)
-  claim result.script.is_empty() and not result.has_unspent_tap
+  claim result.script.is_empty() and result.unspent_taps == 0
 
   Attempt { game: lesson.start }
 }
@@ -38,35 +38,47 @@ pub fn Attempt.demonstration(lesson: Lesson) -> Attempt {
 
 pub fn Attempt.is_demonstration(self) -> Bool { not @script.is_empty() }
 
-// A press counts for one tick at least, even if it's over before the next frame.
-pub fn Attempt.tap(edit self) { @has_unspent_tap = true }
+// Each press casts the charm afresh for one tick at least, even if it's over before the next frame.
+pub fn Attempt.tap(edit self) {
+  claim identical(self, Attempt { ..old self, unspent_taps: @unspent_taps })
+  claim @unspent_taps == old @unspent_taps + 1
+
+  @unspent_taps += 1
+}
 
 // Returns what happened in that time.
 pub fn Attempt.advance(edit self, seconds: F64, is_held: Bool) -> List<Event> {
   claim @game.newt.length >= old @game.newt.length
 
   // He grows only under the charm, which is a hold, a tap or the teacher's demonstration.
-  spec is_charmed = is_held or old @has_unspent_tap or not (old @script).is_empty()
+  spec is_charmed = is_held or old @unspent_taps > 0 or not (old @script).is_empty()
   claim if not is_charmed { @game.newt.length == old @game.newt.length }
 
   // A tap is worth one millimeter at most, and nothing here makes a tap or starts a demonstration.
   claim if not is_held and (old @script).is_empty() {
-    @game.newt.length + Int(@has_unspent_tap) <= old @game.newt.length + Int(old @has_unspent_tap)
+    @game.newt.length + @unspent_taps <= old @game.newt.length + old @unspent_taps
   }
 
   claim identical(@script, old @script)
 
   // Nor is a tap lost, while he's in the cupboard and has room to grow.
   claim if @game.walker.body.place is :shelf(_) | :air and @game.newt.length < 400 {
-    @game.newt.length + Int(@has_unspent_tap) >= old @game.newt.length + Int(old @has_unspent_tap)
+    @game.newt.length + @unspent_taps >= old @game.newt.length + old @unspent_taps
   }
 
   var events = List<Event>()
   @spare_seconds += seconds
   while @spare_seconds >= tick_seconds {
     @spare_seconds -= tick_seconds
-    events.append(@tick(is_held or @has_unspent_tap or calls_for_charm(@script, @game)))
-    @has_unspent_tap = false
+    if @unspent_taps == 0 {
+      events.append(@tick(is_held or calls_for_charm(@script, @game)))
+    } else if @game.newt.is_growing() {
+      // The last press ended in a pause or between frames. The next mustn't take over its speed.
+      events.append(@tick(false))
+    } else {
+      @unspent_taps -= 1
+      events.append(@tick(true))
+    }
   }
 
   events
