@@ -101,6 +101,16 @@ test "the game waits behind the list of lessons" {
   expect tab.texts(css(".stage li")) == ["Board: 100 of 300 g", "Tank: fits 34 cm"]
 }
 
+test "a held Space doesn't choose from the list of lessons, and so lose the game behind it" {
+  tab = open_game()
+  tab.key_down("space")
+  wait(1s)
+  tab.click("Lessons")
+  tab.key_repeat("space")
+  tab.key_up("space")
+  expect length_shown(tab) == "12.8 cm" and tab.is_visible("Your report")
+}
+
 test "a report that can't be read is a fresh start" {
   tab = open_blank_tab()
   tab.store(:local, "report", `{"best":[[0,99]]}`)
