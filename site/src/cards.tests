@@ -111,6 +111,24 @@ test "a held Space doesn't choose from the list of lessons, and so lose the game
   expect length_shown(tab) == "12.8 cm" and tab.is_visible("Your report")
 }
 
+test "a key that was holding the charm presses nothing, whatever comes up under it" {
+  set_time_limit(120s)
+  key = each("space", "enter")
+  state = css("h2, .gauges dd, .banner, button")
+  tab = open_game()
+  for interruption in tab.texts(css(".toolbar button")) + ["The verdict"] {
+    tab.press("escape")
+    choose(tab, "Avalanche")
+    tab.key_down(key)
+    wait(300ms)
+    if interruption == "The verdict" { _ = await_verdict(tab) } else { tab.click(interruption) }
+    before = tab.texts(state)
+    tab.key_repeat(key)
+    tab.key_up(key)
+    expect tab.texts(state) == before
+  }
+}
+
 test "a report that can't be read is a fresh start" {
   tab = open_blank_tab()
   tab.store(:local, "report", `{"best":[[0,99]]}`)
