@@ -22,18 +22,23 @@ fn account(game: Cupboard, ending: Ending) -> Text {
   }
 }
 
+// The charm's key may still be held when a card opens, and its repeats mustn't press a button.
+fn ignore_held_charm(event: KeyEvent) {
+  if event.repeat and event.key is " " | "Enter" { event.prevent_default() }
+}
+
 pub view Verdict(ending: Ending) {
   live game = session.attempt.game
   live has_passed = ending == :splash and not session.attempt.is_demonstration()
   live is_last = session.lesson_index == lessons.size - 1
 
-  // Space may still be held when this opens, and its repeats mustn't press a button.
   <dialog.AlertDialog
     class="verdict"
     aria-label="The verdict"
     on.close={session.close_card()}
     on.keydown={
-      if event.repeat { event.prevent_default() } else if event.key == "r" { session.restart() }
+      ignore_held_charm(event)
+      if event.key == "r" and not event.repeat { session.restart() }
     }
   >
     <h2>{headline(ending)}</h2>
@@ -84,7 +89,12 @@ view Mark(is_earned: Bool, text: Str) {
 }
 
 pub view Syllabus() {
-  <dialog.Dialog class="syllabus" aria-label="Choose a lesson" on.close={session.close_card()}>
+  <dialog.Dialog
+    class="syllabus"
+    aria-label="Choose a lesson"
+    on.close={session.close_card()}
+    on.keydown={ignore_held_charm(event)}
+  >
     <h2>"Your report"</h2>
     <p>"{session.report.total(lessons.size)} of {3 * lessons.size} stars"</p>
     <ol>
