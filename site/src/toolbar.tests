@@ -63,3 +63,13 @@ test "muting is remembered" {
   tab.press("m")
   expect tab.is_visible("Mute")
 }
+
+test "S shows the solution from a verdict" {
+  set_time_limit(120s)
+  tab = open_game()
+  choose(tab, "Avalanche")
+  hold_for(tab, 4s)
+  expect await_verdict(tab)[0] == "Wedged!"
+  tab.press("s")
+  expect tab.is_visible("Teacher's turn")
+}
