@@ -73,3 +73,21 @@ test "S shows the solution from a verdict" {
   tab.press("s")
   expect tab.is_visible("Teacher's turn")
 }
+
+test "every shortcut works on each card" {
+  set_time_limit(120s)
+  card = each("lessons", "verdict")
+  tab = open_game()
+  choose(tab, "Avalanche")
+  hold_for(tab, if card == "verdict" { 4s } else { 300ms })
+  if card == "verdict" { _ = await_verdict(tab) } else { tab.press("l") }
+  expect tab.count(css("dialog")) == 1
+
+  tab.press("m")
+  tab.press("p")
+  expect tab.texts(css(".toolbar button")) == ["Restart", "Resume", "Show me", "Lessons", "Unmute"]
+
+  (key, outcome) = each(("r", "10.0 cm"), ("s", "Teacher's turn"), ("l", "Your report"))
+  tab.press(key)
+  expect tab.is_visible(outcome)
+}
