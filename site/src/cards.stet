@@ -6,6 +6,7 @@ import ./lessons/syllabus { lessons }
 import ./rules/cupboard { Cupboard, Ending }
 import ./rules/measures { length_text, short_length_text, weight_text }
 import ./session
+import ./toolbar
 
 table headline(ending: Ending) -> Str {
   :splash => "Splash!"
@@ -22,9 +23,11 @@ fn account(game: Cupboard, ending: Ending) -> Text {
   }
 }
 
-// The charm's key may still be held when a card opens, and its repeats mustn't press a button.
-fn ignore_held_charm(event: KeyEvent) {
+// A key that's pressed in a dialog never reaches the page's own handler.
+fn press_on_card(event: KeyEvent) {
+  // The charm's key may still be held when a card opens, and its repeats mustn't press a button.
   if event.repeat and event.key is " " | "Enter" { event.prevent_default() }
+  toolbar.press_shortcut(event)
 }
 
 pub view Verdict(ending: Ending) {
@@ -36,10 +39,7 @@ pub view Verdict(ending: Ending) {
     class="verdict"
     aria-label="The verdict"
     on.close={session.close_card()}
-    on.keydown={
-      ignore_held_charm(event)
-      if event.key == "r" and not event.repeat { session.restart() }
-    }
+    on.keydown={press_on_card(event)}
   >
     <h2>{headline(ending)}</h2>
     <p>{account(@game, ending)}</p>
@@ -93,7 +93,7 @@ pub view Syllabus() {
     class="syllabus"
     aria-label="Choose a lesson"
     on.close={session.close_card()}
-    on.keydown={ignore_held_charm(event)}
+    on.keydown={press_on_card(event)}
   >
     <h2>"Your report"</h2>
     <p>"{session.report.total(lessons.size)} of {3 * lessons.size} stars"</p>
