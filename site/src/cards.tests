@@ -129,6 +129,18 @@ test "a key that was holding the charm presses nothing, whatever comes up under 
   }
 }
 
+test "a look at the lessons just after the splash doesn't lose the verdict" {
+  set_time_limit(120s)
+  tab = open_game()
+  choose(tab, "Avalanche")
+  hold_for(tab, 2500ms)
+  wait(3700ms)
+  tab.click("Lessons")
+  wait(2s)
+  tab.click("Back to the newt")
+  expect await_verdict(tab)[0] == "Splash!"
+}
+
 test "a report that can't be read is a fresh start" {
   tab = open_blank_tab()
   tab.store(:local, "report", `{"best":[[0,99]]}`)
