@@ -141,6 +141,36 @@ test "a look at the lessons just after the splash doesn't lose the verdict" {
   expect await_verdict(tab)[0] == "Splash!"
 }
 
+test "a game that's interrupted near its end still gets its stars, and one verdict" {
+  set_time_limit(240s)
+  tab = open_game()
+  choose(tab, "Avalanche")
+  hold_for(tab, 2500ms)
+  has_ended = each(false, true)
+  wait(if has_ended { 3700ms } else { 2500ms })
+  expect (tab.stored(:local, "report") is not none) == has_ended
+
+  interruption = each("pause", "lessons", "another tab")
+  match interruption {
+    "pause" => tab.press("p")
+    "lessons" => tab.press("l")
+    else => tab.hide()
+  }
+
+  wait(1500ms)
+  match interruption {
+    "pause" => tab.press("p")
+    "lessons" => tab.click("Back to the newt")
+    else => tab.show()
+  }
+
+  expect await_verdict(tab)[0] == "Splash!"
+  expect tab.stored(:local, "report") == `{"best":[[9,3]]}`
+  tab.press("escape")
+  wait(1500ms)
+  expect tab.count(css("dialog")) == 0
+}
+
 test "a report that can't be read is a fresh start" {
   tab = open_blank_tab()
   tab.store(:local, "report", `{"best":[[0,99]]}`)
