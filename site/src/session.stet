@@ -81,14 +81,16 @@ fn advance(seconds: F64) {
   if @attempt.game.newt.length > length_before { sound.play_growth(@attempt.game.newt.length) }
 }
 
-// The stars are saved at once, but the card waits until the splash has been enjoyed.
+// The stars are saved at once, but the verdict waits until the splash has been enjoyed, and for any
+// other card to close.
 task conclude {
   run while @ending is not none
 
   (index, stars) = (@lesson_index, mark(@attempt.game, @lesson.par).stars())
   if stars > 0 and not @attempt.is_demonstration() { @saved.change(it => it.record(index, stars)) }
   await sleep(1200ms)
-  if @ending is some(ending) and @card is none {
+  await until @card is none
+  if @ending is some(ending) {
     @card = :verdict(ending)
     @holds.clear()
     if stars > 0 { sound.play_fanfare(stars) }
