@@ -120,7 +120,7 @@ test "a board is drawn until it breaks" {
 }
 
 test "the whole game fits a phone, either way up, and a tablet" {
-  (width, height) = each((360, 740), (844, 390), (1024, 768))
+  (width, height) = each((360, 740), (844, 390), (667, 375), (1024, 768))
   tab = open_game()
   tab.resize(width, height)
   expect not tab.overflows_horizontally(css("html, .desk, .blackboard, button"))
