@@ -129,6 +129,25 @@ test "the whole game fits a phone, either way up, and a tablet" {
   }
 }
 
+test "nothing runs off the side of any window, nor off the foot of a wide one" {
+  set_time_limit(240s)
+  tab = open_game()
+
+  // This has the longest brief, and the hold gives the gauges their widest figures.
+  choose(tab, "Twice the Length")
+  hold_for(tab, 4s)
+  for width in 320..=1120 by 50 {
+    for height in 320..=845 by 35 {
+      tab.resize(width, height)
+      is_too_wide = tab.overflows_horizontally(css("html, .desk, .blackboard, button"))
+      is_too_tall =
+        tab.bounding_boxes(css(".desk, .blackboard")).any(it => it.y + it.height > F64(height))
+      is_wide = width > 560 and width * 10 > height * 13
+      expect (width, height, is_too_wide, is_wide and is_too_tall) == (width, height, false, false)
+    }
+  }
+}
+
 test "nothing that's clicked or pressed at random makes the page panic" {
   set_time_limit(120s)
   open_game().run_random_steps(40)
