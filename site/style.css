@@ -56,6 +56,7 @@ main {
   grid-area: desk;
   container-type: inline-size;
   display: grid;
+  grid-template-columns: minmax(0, 1fr);
   gap: 0.8rem;
   padding: 1rem 1.1rem;
   border: 2px solid #4a4f80;
@@ -67,7 +68,7 @@ main {
 .gauges { display: grid; grid-template-columns: 1fr 1fr; gap: 0.3rem 0.5rem; margin: 0 }
 .gauges dt { color: #b4b8dc; font-size: 0.85rem; font-weight: 400 }
 .gauges dd { margin: 0; color: inherit; font-size: 1.6rem; font-weight: 700; line-height: 1.15; white-space: nowrap }
-.gauges .jars { grid-column: 1 / -1; display: flex; gap: 0.5rem; align-items: baseline }
+.gauges .jars { grid-column: 1 / -1; display: flex; flex-wrap: wrap; gap: 0 0.5rem; align-items: baseline }
 .gauges .jars dd { font-size: 0.95rem; font-weight: 400 }
 
 .cube-law { display: flex; gap: 1rem; align-items: center; margin: 0; padding-top: 0.8rem; border-top: 1px solid #4a4f80 }
@@ -143,11 +144,13 @@ dialog footer { justify-content: center }
 }
 
 @container (max-width: 13rem) {
-  .toolbar button { flex: 0 0 33% }
+  .charm { padding-inline: 0.3rem; font-size: 0.95rem }
+  .toolbar button { min-width: 33% }
 }
 
 /* With little room, the cupboard matters most, so the panels keep to what's needed for play. */
-@media (max-aspect-ratio: 13/10), (max-height: 520px) {
+@media (max-aspect-ratio: 13/10), (max-height: 520px), (max-width: 1000px) {
+  main { gap: 0.25rem; padding: 0.5rem }
   .blackboard { gap: 0.15rem; padding: 0.35rem 0.7rem; border-width: 4px }
   .blackboard h1 { padding: 0; border: 0; font-size: 1rem; letter-spacing: 0 }
   .blackboard h2 { font-size: 1rem }
@@ -160,7 +163,7 @@ dialog footer { justify-content: center }
   .verdict { margin-top: 5dvh }
 }
 
-@media (max-aspect-ratio: 13/10) {
+@media (max-aspect-ratio: 13/10), (max-width: 560px) {
   main { grid-template: "board" auto "stage" minmax(20rem, 1fr) "desk" auto / minmax(0, 1fr); gap: 0; padding: 0 }
   .stage { position: relative; grid-area: stage }
   .blackboard { grid-template-columns: 1fr auto; align-items: baseline; border-radius: 0 }
@@ -170,4 +173,13 @@ dialog footer { justify-content: center }
   .gauges { grid-template-columns: 1fr 1fr auto }
   .gauges .jars { display: block; grid-column: auto }
   .remark { min-height: 2.5em; margin-block: -0.25rem }
+}
+
+/* This is a small phone's desk, when it's beside the cupboard. */
+@container (max-width: 10rem) {
+  .gauges { grid-template-columns: repeat(auto-fit, minmax(3.7rem, 1fr)) }
+  .gauges dd { font-size: 0.95rem }
+  .gauges .jars dd { font-size: 0.78rem; white-space: normal }
+  .charm svg { display: none }
+  .toolbar button { height: 2.6rem; padding: 0; font-size: 0.66rem }
 }
