@@ -49,6 +49,27 @@ test "a cushion saves a falling jar, and a book, an iron or another jar doesn't"
   expect game.things.map(thing => thing.is_broken) == [kind != :cushion, false]
 }
 
+test "a cushion saves a jar that rides down on it" {
+  var room = Fittings()
+  room.plank(0, 0.0, 800.0, 150)
+  room.jars(0, [100.0])
+  room.put(:cushion, 0, 100.0, 200)
+  var game = room.finish(600.0, :right, far_tank)
+  play(edit game, 2)
+  expect game.things[0].body.place == :floor and game.jars() == Tally { whole: 1 }
+}
+
+test "a cushion that's sliding down a board saves a jar that lands on it" {
+  var room = Fittings()
+  room.plank(0, 0.0, 800.0, 150)
+  room.jars(0, [270.0])
+  room.seesaw(1, 0.0, 450.0, Pivot { x: 100.0, dips: :right, balances: 1 })
+  room.put(:cushion, 1, 200.0, 200)
+  var game = room.finish(600.0, :right, far_tank)
+  while not game.things[0].body.is_on(1) { game.tick(false) }
+  expect game.things[1].body.x.is_near(270.0, 20.0) and game.jars() == Tally { whole: 1 }
+}
+
 test "he pushes a thing only once he outweighs it, and never through the wall" {
   var room = Fittings()
   room.oak(0, 0.0, 800.0)
