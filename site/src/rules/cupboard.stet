@@ -75,6 +75,13 @@ pub fn Cupboard.tick(edit self, is_charmed: Bool) {
       == ((old @things)[i].is_broken or is_hard_landing((old @things)[i], @things[i], old @things))
   }
 
+  // A player never sees a jar smash on a cushion, however the two came to be there.
+  claim every i in 0..@things.size {
+    if @things[i].is_broken and not (old @things)[i].is_broken {
+      every other in @things { not is_cushion_under(other, @things[i].body) }
+    }
+  }
+
   @strain_shelves()
   @newt.grow(is_charmed and not @walker.body.has_left_cupboard())
   @walker.advance(@newt, edit @things, @shelves, @tank)
@@ -112,6 +119,10 @@ spec fn may_become(before: Thing, after: Thing) -> Bool {
 spec fn is_hard_landing(before: Thing, after: Thing, things: [Thing]) -> Bool {
   has_landed = before.body.place == :air and after.body.place is :shelf(_) | :floor
   before.kind == :jar and has_landed and not has_cushion_at(things, after.body)
+}
+
+spec fn is_cushion_under(thing: Thing, jar: Body) -> Bool {
+  thing.kind == :cushion and thing.body.place == jar.place and thing.body.x.is_near(jar.x, 85.0)
 }
 
 fn Cupboard.strain_shelves(edit self) {
