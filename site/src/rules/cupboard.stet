@@ -4,7 +4,7 @@ import ./body { Body, Tank, has_lost_its_shelf }
 import ./measures { Specks, specks }
 import ./newt { Newt }
 import ./shelf { Shelf }
-import ./thing { Tally, Thing, cushions_among, has_cushion_at, tally }
+import ./thing { Tally, Thing, advance_all, is_hard_landing, tally }
 import ./walker { Walker }
 
 pub type Ending = splash | wedged | missed
@@ -72,7 +72,7 @@ pub fn Cupboard.tick(edit self, is_charmed: Bool) {
   // A jar breaks when it lands on a shelf or the floor with no cushion there, and only then.
   claim every i in 0..@things.size {
     @things[i].is_broken
-      == ((old @things)[i].is_broken or is_hard_landing((old @things)[i], @things[i], old @things))
+      == ((old @things)[i].is_broken or is_hard_landing((old @things)[i], @things[i], @things))
   }
 
   // A player never sees a jar smash on a cushion, however the two came to be there.
@@ -85,12 +85,7 @@ pub fn Cupboard.tick(edit self, is_charmed: Bool) {
   @strain_shelves()
   @newt.grow(is_charmed and not @walker.body.has_left_cupboard())
   @walker.advance(@newt, edit @things, @shelves, @tank)
-  cushions = cushions_among(@things)
-  prove every body: Body {
-    has_cushion_at(@things, body) == has_cushion_at(old @things, body)
-  }
-
-  for edit thing in @things { thing.advance(@shelves, @tank, cushions) }
+  advance_all(edit @things, @shelves, @tank)
   @ticks += 1
 }
 
@@ -114,11 +109,6 @@ spec fn may_become(before: Thing, after: Thing) -> Bool {
   is_same = after.kind == before.kind and after.grams == before.grams
   has_just_broken = after.is_broken and before.body.place == :air
   is_same and (after.is_broken == before.is_broken or has_just_broken)
-}
-
-spec fn is_hard_landing(before: Thing, after: Thing, things: [Thing]) -> Bool {
-  has_landed = before.body.place == :air and after.body.place is :shelf(_) | :floor
-  before.kind == :jar and has_landed and not has_cushion_at(things, after.body)
 }
 
 spec fn is_cushion_under(thing: Thing, jar: Body) -> Bool {

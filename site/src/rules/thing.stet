@@ -41,7 +41,7 @@ pub fn Thing.is_in_way_of(self, length: Int) -> Bool {
 pub fn Thing.shove(edit self, speed: F64) { @body.speed_x = speed }
 
 // Moves for one tick. A jar breaks when it lands, unless that's on a cushion or in the water.
-pub fn Thing.advance(edit self, shelves: [Shelf], tank: Tank, cushions: [Body]) {
+fn Thing.advance(edit self, shelves: [Shelf], tank: Tank, cushions: [Body]) {
   claim @kind == old @kind and @grams == old @grams
   claim if old @is_broken { @is_broken }
   claim if old @body.place != :air { @is_broken == old @is_broken }
@@ -54,10 +54,67 @@ pub fn Thing.advance(edit self, shelves: [Shelf], tank: Tank, cushions: [Body]) 
   if @kind == :jar and has_hit and not is_cushioned(@body, cushions) { @is_broken = true }
 }
 
-// This is written apart from the two functions below. A cushion is 170 mm across.
-pub spec fn has_cushion_at(things: [Thing], body: Body) -> Bool {
+// The cushions move first, so that a jar finds one that has come down with it.
+pub fn advance_all(edit things: List<Thing>, shelves: [Shelf], tank: Tank) {
+  claim things.size == old things.size
+  claim every i in 0..things.size { has_advanced((old things)[i], things[i], shelves) }
+  claim every i in 0..things.size {
+    things[i].is_broken
+      == ((old things)[i].is_broken or is_hard_landing((old things)[i], things[i], things))
+  }
+
+  for at in 0..things.size {
+    invariant things.size == old things.size
+    invariant every i in 0..things.size {
+      if i < at and (old things)[i].kind == :cushion {
+        has_advanced((old things)[i], things[i], shelves)
+          and things[i].is_broken == (old things)[i].is_broken
+      } else {
+        identical(things[i], (old things)[i])
+      }
+    }
+
+    if things[at].kind == :cushion { things[at].advance(shelves, tank, []) }
+  }
+
+  spec midway = things
+  cushions = cushions_among(things)
+  for at in 0..things.size {
+    invariant things.size == old things.size
+    invariant every i in 0..things.size {
+      if i < at and midway[i].kind != :cushion {
+        has_advanced(midway[i], things[i], shelves)
+          and things[i].is_broken
+            == (midway[i].is_broken or is_hard_landing(midway[i], things[i], midway))
+      } else {
+        identical(things[i], midway[i])
+      }
+    }
+
+    if things[at].kind != :cushion { things[at].advance(shelves, tank, cushions) }
+  }
+
+  prove every body: Body { has_cushion_at(things, body) == has_cushion_at(midway, body) }
+}
+
+spec fn has_advanced(before: Thing, after: Thing, shelves: [Shelf]) -> Bool {
+  after.kind == before.kind
+    and after.grams == before.grams
+    and not has_lost_its_shelf(after.body, shelves)
+    and (after.body.place == :air or not has_lost_its_shelf(before.body, shelves))
+}
+
+pub spec fn is_hard_landing(before: Thing, after: Thing, things: [Thing]) -> Bool {
+  has_landed = before.body.place == :air and after.body.place is :shelf(_) | :floor
+  before.kind == :jar and has_landed and not has_cushion_at(things, after.body)
+}
+
+// This is written apart from the functions below. A cushion is 170 mm across.
+spec fn has_cushion_at(things: [Thing], body: Body) -> Bool {
   any thing in things {
-    thing.kind == :cushion and thing.body.y == body.y and thing.body.x.is_near(body.x, 85.0)
+    thing.kind == :cushion
+      and thing.body.x.is_near(body.x, 85.0)
+      and (thing.body.y == body.y or (thing.body.place == body.place and body.place != :air))
   }
 }
 
@@ -69,7 +126,12 @@ pub fn cushions_among(things: [Thing]) -> List<Body> {
 
 pub fn is_cushioned(body: Body, cushions: [Body]) -> Bool {
   reach = Kind.cushion.width / 2.0
-  cushions.any(cushion => cushion.y == body.y and cushion.x.is_near(body.x, reach))
+  cushions.any(cushion => is_level_with(cushion, body) and cushion.x.is_near(body.x, reach))
+}
+
+// Two things on one tipped board count as level, though their heights differ.
+fn is_level_with(one: Body, other: Body) -> Bool {
+  one.y == other.y or (one.place == other.place and one.place != :air)
 }
 
 pub data Tally { whole: Int = 0, broken: Int = 0 }

@@ -17,7 +17,7 @@ test "a cushion saves only the jar that lands on it" {
   cushion = Body { x: 600.0, y: 200.0, place: :shelf(0) }
   expect not dropped(:jar, 680.0, cushions: [cushion]).is_broken
   expect dropped(:jar, 690.0, cushions: [cushion]).is_broken
-  expect dropped(:jar, 600.0, cushions: [Body { ..cushion, y: 400.0 }]).is_broken
+  expect dropped(:jar, 600.0, cushions: [Body { ..cushion, y: 400.0, place: :shelf(1) }]).is_broken
 }
 
 test "the tally has the jars wherever they've got to, and nothing else" {
