@@ -38,6 +38,9 @@ pub fn draw_thing(pen: Pen, game: Cupboard, index: Int, seconds: F64) {
 // The rules treat a thing as a point on a line. The picture gives it depth, keeps it inside the
 // tank's glass, and sits it on top of a cushion.
 fn base_of(thing: Thing, game: Cupboard) -> (F64, F64) {
+  // Only a whole jar is ever drawn higher than the back of its board.
+  claim if result.1 < thing.body.y - 10.0 { thing.kind == :jar and not thing.is_broken }
+
   (x, y, half) = (thing.body.x, thing.body.y, thing.kind.width / 2.0)
   if thing.body.place == :water {
     return (x.clamp(game.tank.left + half, game.tank.right - half), y)
