@@ -36,7 +36,7 @@ pub fn draw_thing(pen: Pen, game: Cupboard, index: Int, seconds: F64) {
 }
 
 // The rules treat a thing as a point on a line. The picture gives it depth, keeps it inside the
-// tank's glass, and sits it on top of a cushion.
+// tank's glass, and sits a whole jar on top of a cushion.
 fn base_of(thing: Thing, game: Cupboard) -> (F64, F64) {
   // Only a whole jar is ever drawn higher than the back of its board.
   claim if result.1 < thing.body.y - 10.0 { thing.kind == :jar and not thing.is_broken }
@@ -46,9 +46,8 @@ fn base_of(thing: Thing, game: Cupboard) -> (F64, F64) {
     return (x.clamp(game.tank.left + half, game.tank.right - half), y)
   }
 
-  if thing.kind == :jar and is_cushioned(thing.body, cushions_among(game.things)) {
-    return (x, y - 30.0)
-  }
+  is_whole_jar = thing.kind == :jar and not thing.is_broken
+  if is_whole_jar and is_cushioned(thing.body, cushions_among(game.things)) { return (x, y - 30.0) }
 
   match thing.lane {
     :back => (x, y - 6.0)
