@@ -15,6 +15,14 @@ test "a body lands on the highest shelf in its way, however fast it's going" {
   expect body == Body { x: 500.0, y, place: :shelf(1) }
 }
 
+test "a body lands on a tipped board whose end is just above the next row" {
+  var board = Shelf(0.0, 600.0, 200.0, 900, pivot: Pivot { x: 190.0, dips: :right, balances: 1 })
+  for _ in 0..60 { board.bear(0, 2.0) }
+  var body = Body { x: 548.0, y: 392.0, place: :air, speed_y: 1370.0 }
+  body.advance([Shelf(0.0, 800.0, 400.0, 500), board], tank, 0)
+  expect body.place == :shelf(1)
+}
+
 test "a long newt who falls on a gap lands astride it" {
   shelves = [Shelf(0.0, 200.0, 200.0, 500), Shelf(290.0, 800.0, 200.0, 500)]
   expect dropped(280.0, shelves, 181).place == :shelf(1)
