@@ -48,7 +48,7 @@ pub fn Body.advance(edit self, shelves: [Shelf], tank: Tank, length: Int) {
 
   // Only the newt can land astride a gap, and nothing falls through a board.
   claim if old @place == :air and @place is :shelf(i) and length == 0 { shelves[i].spans(@x) }
-  claim if old @place == :air and @place is not :shelf(_) {
+  claim if old @place == :air {
     every shelf in shelves { not has_passed_through(shelf, old self, self) }
   }
 
@@ -67,7 +67,9 @@ pub spec fn has_lost_its_shelf(body: Body, shelves: [Shelf]) -> Bool {
 }
 
 spec fn has_passed_through(shelf: Shelf, from: Body, to: Body) -> Bool {
-  shelf.spans(to.x) and from.y < shelf.surface_at(from.x) and to.y >= shelf.surface_at(to.x)
+  surface = shelf.surface_at(to.x)
+  is_past = if to.place is :shelf(_) { to.y > surface } else { to.y >= surface }
+  shelf.spans(to.x) and from.y < shelf.surface_at(from.x) and is_past
 }
 
 // On the level, a body only moves in a tick in which it's given a speed.
