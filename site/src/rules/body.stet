@@ -101,24 +101,46 @@ fn Body.slide(edit self, shelf: Shelf) {
 }
 
 fn Body.fall(edit self, shelves: [Shelf], tank: Tank, length: Int) {
-  (from_x, from_y) = (@x, @y)
+  from = copy self
   @speed_x *= 1.0 - air_drag * tick_seconds
   @speed_y += gravity * tick_seconds
   @drift()
   @y += @speed_y * tick_seconds
 
+  if highest_landing(from, self, shelves, length) is some(landing) {
+    @land(:shelf(landing.shelf), landing.y)
+  } else if @y >= rim_y {
+    @drop_past_rim(tank, length)
+  }
+}
+
+type Landing { shelf: Int, y: F64 }
+
+// One tick's fall can reach two boards, where a tipped one nearly meets another.
+fn highest_landing(from: Body, to: Body, shelves: [Shelf], length: Int) -> Landing? {
+  claim if result is some(it) {
+    0 <= it.shelf < shelves.size and not shelves[it.shelf].is_broken and it.y <= to.y
+  }
+
+  claim if result is some(it) and length == 0 { shelves[it.shelf].spans(to.x) }
+  claim every shelf in shelves {
+    if has_passed_through(shelf, from, to) { result is some(it) and it.y <= shelf.surface_at(to.x) }
+  }
+
+  var highest: Landing? = none
   for index, shelf in shelves {
     margin = if shelf.is_tipped() { swing_margin } else { 0.0 }
-    surface = shelf.surface_at(@x)
-    if from_y >= shelf.surface_at(from_x) + margin or @y < surface { continue }
-    if shelf.spans(@x) { return @land(:shelf(index), surface) }
-    if footing(shelves, @x, surface, length) is some(nearer) {
-      return @land(:shelf(nearer), surface)
+    y = shelf.surface_at(to.x)
+    has_reached = from.y < shelf.surface_at(from.x) + margin and y <= to.y
+    if not has_reached or (highest is some(other) and other.y <= y) { continue }
+    if shelf.spans(to.x) {
+      highest = Landing { shelf: index, y }
+    } else if footing(shelves, to.x, y, length) is some(nearer) {
+      highest = Landing { shelf: nearer, y }
     }
   }
 
-  prove every shelf in shelves { not has_passed_through(shelf, old self, self) }
-  if @y >= rim_y { @drop_past_rim(tank, length) }
+  highest
 }
 
 // Below the rim it drops straight, so nothing gets into the tank through the glass.
