@@ -171,6 +171,16 @@ test "a game that's interrupted near its end still gets its stars, and one verdi
   expect tab.count(css("dialog")) == 0
 }
 
+test "saving a game keeps the stars that another tab has only just saved" {
+  set_time_limit(120s)
+  tab = open_game()
+  choose(tab, "Avalanche")
+  hold_for(tab, 2500ms)
+  tab.store(:local, "report", `{"best":[[4,2]]}`, is_heard: false)
+  _ = await_verdict(tab)
+  expect tab.stored(:local, "report") == `{"best":[[4,2],[9,3]]}`
+}
+
 test "a report that can't be read is a fresh start" {
   tab = open_blank_tab()
   tab.store(:local, "report", `{"best":[[0,99]]}`)

@@ -37,6 +37,17 @@ test "in Counterweight, leaving the iron behind tips the board" {
   expect game.shelves.any(shelf => shelf.is_tipped()) and game.ending() is none
 }
 
+// What slides follows its own board, and would go through any other that was in the way.
+test "no blue board is long enough to swing into another row" {
+  for shelf in lessons[each(0..lessons.size)].start.shelves {
+    var tipped = copy shelf
+    for _ in 0..120 { tipped.bear(0, 100_000.0) }
+    for x in 0..=800 {
+      if tipped.spans(F64(x)) { expect tipped.surface_at(F64(x)).is_near(shelf.y, 199.0) }
+    }
+  }
+}
+
 type LessonIndex = Int where 0 <= it < 12
 
 // Each press is a wait and then a hold, in ticks. After the last, the charm stays on.
