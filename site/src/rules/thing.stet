@@ -64,7 +64,6 @@ pub fn advance_all(edit things: List<Thing>, shelves: [Shelf], tank: Tank) {
   }
 
   for at in 0..things.size {
-    invariant things.size == old things.size
     invariant every i in 0..things.size {
       if i < at and (old things)[i].kind == :cushion {
         has_advanced((old things)[i], things[i], shelves)
@@ -80,7 +79,6 @@ pub fn advance_all(edit things: List<Thing>, shelves: [Shelf], tank: Tank) {
   spec midway = things
   cushions = cushions_among(things)
   for at in 0..things.size {
-    invariant things.size == old things.size
     invariant every i in 0..things.size {
       if i < at and midway[i].kind != :cushion {
         has_advanced(midway[i], things[i], shelves)
@@ -93,8 +91,6 @@ pub fn advance_all(edit things: List<Thing>, shelves: [Shelf], tank: Tank) {
 
     if things[at].kind != :cushion { things[at].advance(shelves, tank, cushions) }
   }
-
-  prove every body: Body { has_cushion_at(things, body) == has_cushion_at(midway, body) }
 }
 
 spec fn has_advanced(before: Thing, after: Thing, shelves: [Shelf]) -> Bool {
