@@ -1,5 +1,6 @@
 import ../rules/cupboard { Cupboard }
 import ./lesson { Cue, calls_for_charm }
+import ./marks { mark }
 
 // Plays until the game ends, or for a minute.
 fn played(lesson: Lesson, cues: [Cue]) -> Cupboard {
@@ -35,6 +36,20 @@ test "in Soft Landing, pushing the jar first breaks it" {
 test "in Counterweight, leaving the iron behind tips the board" {
   game = played(lessons[10], [Cue { at: 0.0, length: 165 }])
   expect game.shelves.any(shelf => shelf.is_tipped()) and game.ending() is none
+}
+
+// In Pick Your Moment, this drops him from wherever he is then. The irons are at 355 and 655.
+fn last_straw(at: F64) -> List<Cue> { [Cue { at: 0.0, length: 181 }, Cue { at, length: 182 }] }
+
+test "in Pick Your Moment, a drop on an iron's outer side leaves him on that side" {
+  left = played(lessons[4], last_straw(4.65)).walker.body
+  expect left.y == 200.0 and left.x < 355.0
+  right = played(lessons[4], last_straw(8.25)).walker.body
+  expect right.y == 200.0 and right.x > 655.0
+}
+
+test "in Pick Your Moment, he walks on from a drop that's past an iron's middle" {
+  expect mark(played(lessons[4], last_straw(4.95)), lessons[4].par).stars() == 3
 }
 
 // What slides follows its own board, and would go through any other that was in the way.
