@@ -226,3 +226,45 @@ test "in any cupboard, things weigh on the board under them, and an ending is fi
   expect game.ending() == ended.ending() and game.jars() == ended.jars()
   expect game.shelves == ended.shelves and game.newt.length == ended.newt.length
 }
+
+// A thing either comes down with him from the top, or waits on the shelf below. They're close
+// together, so that he often lands on one, is landed on, or outgrows a pair from inside it.
+type Offset = Int where -150 <= it <= 150
+type Stance = at_back | in_middle | in_pair(spare: u8)
+data Clutter { kind: Kind, weight: Hundreds, offset: Offset, stance: Stance, is_on_top: Bool }
+type Clutters = List<Clutter> where 1 <= it.size <= 4
+
+fn cluttered(clutters: Clutters, facing: Side) -> Cupboard {
+  var room = Fittings()
+  room.plank(0, 0.0, 800.0, 50)
+  room.plank(1, 0.0, 800.0, 60_000)
+  for it in clutters {
+    (row, x) = (if it.is_on_top { 0 } else { 1 }, 400.0 + F64(it.offset))
+    match it.stance {
+      :at_back => room.put(it.kind, row, x, u16(it.weight * 90), lane: :back)
+      :in_middle => room.put(it.kind, row, x, u16(it.weight * 90))
+      :in_pair(spare) => room.jar_pair(row, x, 100 + Int(spare))
+    }
+  }
+
+  room.finish(400.0, facing, far_tank)
+}
+
+test "however they come to overlap, he never reaches the middle of a thing that's in his way" (
+  clutters: Clutters,
+  facing: Side,
+  length: Length,
+) {
+  var game = cluttered(clutters, facing)
+  for _ in 0..1500 {
+    before = copy game
+    game.tick(game.newt.length < length)
+    for index, thing in before.things {
+      is_beside_him = before.walker.body.is_on(1) and thing.body.is_on(1)
+      if not is_beside_him or not thing.is_in_way_of(game.newt.length) { continue }
+      was = thing.body.x - before.walker.body.x
+      now = game.things[index].body.x - game.walker.body.x
+      expect was == 0.0 or was * now > 0.0
+    }
+  }
+}

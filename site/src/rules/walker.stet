@@ -64,7 +64,25 @@ spec fn is_obstacle(body: Body, newt: Newt, thing: Thing) -> Bool {
   thing.body.place is :shelf(_) and thing.body.y == body.y and not thing.is_broken and not can_pass
 }
 
+// A thing is standing in his way, and his middle hasn't reached its middle.
+spec fn is_ahead_of(walker: Walker, newt: Newt, thing: Thing, shelves: [Shelf]) -> Bool {
+  is_standing = thing.body.place is :shelf(i) and 0 <= i < shelves.size and shelves[i].is_level()
+  is_standing and is_obstacle(walker.body, newt, thing) and walker.distance_to(thing.body.x) > 0.0
+}
+
+spec fn is_up_against(walker: Walker, newt: Newt, thing: Thing, shelves: [Shelf]) -> Bool {
+  is_ahead_of(walker, newt, thing, shelves)
+    and walker.distance_to_edge(thing) <= 0.42 * F64(newt.length)
+}
+
 fn Walker.amble(edit self, newt: Newt, edit things: List<Thing>, shelves: [Shelf]) {
+  // When he's up against a thing, he either turns, or pushes it along at his own speed.
+  claim every i in 0..things.size {
+    if is_up_against(old self, newt, (old things)[i], shelves) and @gait is not :turning(_, _) {
+      @gait == :pushing and things[i].body.speed_x == @facing.sign * pushing_speed
+    }
+  }
+
   if @gait is :turning(ticks_left, too_heavy) and ticks_left > 0 {
     @gait = :turning(ticks_left - 1, too_heavy)
     return
@@ -78,7 +96,11 @@ fn Walker.amble(edit self, newt: Newt, edit things: List<Thing>, shelves: [Shelf
   } else {
     @gait = if row.members.is_empty() { :walking } else { :pushing }
     @body.speed_x = @facing.sign * (if @gait == :walking { walking_speed } else { pushing_speed })
-    for index in row.members { things[index].shove(@body.speed_x) }
+    for at, index in row.members {
+      invariant every i in row.members[..at] { things[i].body.speed_x == @body.speed_x }
+
+      things[index].shove(@body.speed_x)
+    }
   }
 }
 
@@ -97,8 +119,15 @@ fn Walker.row_ahead(self, newt: Newt, things: [Thing], shelves: [Shelf]) -> Row 
       and things[i].weight() <= result.weight
   }
 
+  claim every i in 0..things.size {
+    if is_up_against(self, newt, things[i], shelves) { result.members.has(i) }
+  }
+
   var row = Row {}, reach = 0.42 * F64(newt.length)
-  for index in @obstacles(newt, things, shelves) {
+  obstacles = @obstacles(newt, things, shelves)
+  for at, index in obstacles {
+    invariant row.members == obstacles[..at] and reach >= 0.42 * F64(newt.length)
+
     thing = things[index]
     if @distance_to_edge(thing) > reach { break }
     row.members.push(index)
@@ -115,6 +144,12 @@ fn Walker.row_ahead(self, newt: Newt, things: [Thing], shelves: [Shelf]) -> Row 
 // it isn't ahead of him, and he just walks off it.
 fn Walker.obstacles(self, newt: Newt, things: [Thing], shelves: [Shelf]) -> List<Int> {
   claim every i in result { 0 <= i < things.size and is_obstacle(@body, newt, things[i]) }
+  claim every i in 0..things.size { result.has(i) == is_ahead_of(self, newt, things[i], shelves) }
+  claim every far in 0..result.size {
+    every near in 0..far {
+      @distance_to_edge(things[result[near]]) <= @distance_to_edge(things[result[far]])
+    }
+  }
 
   var found = List<Int>()
   for index, thing in things {
