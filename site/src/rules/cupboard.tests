@@ -3,6 +3,7 @@ import ./shelf { Pivot }
 import ./measures { Length }
 import ./space { Side }
 import ./thing { Kind, Lane }
+import ./walker { Gait }
 
 const far_tank = Tank { left: 500.0, right: 800.0 }
 
@@ -100,6 +101,18 @@ test "he slips between two jars if he fits, and otherwise shoves them off" {
   room.jar_pair(0, 400.0, 130)
   var game = room.finish(60.0, :right, Tank { left: 0.0, right: 300.0 })
   play(edit game, 10, length: length)
+  expect game.ending() == :missed
+  expect game.jars() == Tally { whole: 2 - broken, broken }
+}
+
+test "he shoves a pair of jars that he outgrows before its middle, and leaves it after" {
+  (outgrown_at, broken) = each((398.0, 2), (400.0, 0))
+  var room = Fittings()
+  room.oak(0, 0.0, 450.0)
+  room.jar_pair(0, 400.0, 130)
+  var game = room.finish(60.0, :right, Tank { left: 0.0, right: 300.0 })
+  while game.walker.body.x < outgrown_at { game.tick(game.newt.length < 130) }
+  play(edit game, 10, length: 131)
   expect game.ending() == :missed
   expect game.jars() == Tally { whole: 2 - broken, broken }
 }
@@ -267,4 +280,18 @@ test "however they come to overlap, he never reaches the middle of a thing that'
       expect was == 0.0 or was * now > 0.0
     }
   }
+}
+
+test "landing on an iron, he turns back or pushes it only if its middle is ahead" {
+  (offset, weight, facing, gait) = each(
+    (1, 2, Side.left, Gait.turning(40, 1_800_000)),
+    (1, 1, Side.right, Gait.pushing),
+    (0, 2, Side.right, Gait.walking),
+    (-1, 1, Side.right, Gait.walking),
+  )
+  iron = Clutter { kind: :iron, weight, offset, stance: :in_middle, is_on_top: each(false, true) }
+  var game = cluttered([iron], :right)
+  while not game.walker.body.is_on(1) { game.tick(false) }
+  game.tick(false)
+  expect (game.walker.facing, game.walker.gait) == (facing, gait)
 }

@@ -140,8 +140,8 @@ fn Walker.row_ahead(self, newt: Newt, things: [Thing], shelves: [Shelf]) -> Row 
   row
 }
 
-// The things ahead that he can't slip past, with the nearest first. If he has landed on top of one,
-// it isn't ahead of him, and he just walks off it.
+// The things ahead that he can't slip past, with the nearest first. One that he overlaps is still
+// ahead until his middle has reached its middle.
 fn Walker.obstacles(self, newt: Newt, things: [Thing], shelves: [Shelf]) -> List<Int> {
   claim every i in result { 0 <= i < things.size and is_obstacle(@body, newt, things[i]) }
   claim every i in 0..things.size { result.has(i) == is_ahead_of(self, newt, things[i], shelves) }
@@ -153,7 +153,7 @@ fn Walker.obstacles(self, newt: Newt, things: [Thing], shelves: [Shelf]) -> List
 
   var found = List<Int>()
   for index, thing in things {
-    is_ahead = thing.body.y == @body.y and @distance_to_edge(thing) > 0.0
+    is_ahead = thing.body.y == @body.y and @distance_to(thing.body.x) > 0.0
     if is_ahead and thing.body.is_standing(shelves) and thing.is_in_way_of(newt.length) {
       found.push(index)
     }
