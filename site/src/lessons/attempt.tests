@@ -1,4 +1,6 @@
 import ../rules/fittings { Fittings }
+import ../rules/measures { Length }
+import ./marks { mark }
 import ./syllabus { lessons }
 
 test "the game plays the same at any frame rate" {
@@ -45,16 +47,24 @@ test "each tap adds just one millimeter, whatever press came before it" (
   expect attempt.game.newt.length == min(length + taps.size, 400)
 }
 
-// Each new remark in a game in which he's grown to `length` straight away.
-fn remarks(lesson: Int, length: Int, seconds: Int) -> List<Text> {
-  var attempt = Attempt(lessons[lesson]), heard = List<Text>()
-  for _ in 0..seconds * 120 {
+const stuck = "Stuck? He can't shrink, but you can restart."
+
+// Plays on until the game is that many seconds old, and returns each new remark.
+fn play_until(edit attempt: Attempt, seconds: Int, cues: [Cue]) -> List<Text> {
+  var heard = List<Text>()
+  while attempt.game.ticks < seconds * 120 {
     previous = copy attempt.remark
-    _ = attempt.tick(attempt.game.newt.length < length)
+    _ = attempt.tick(calls_for_charm(cues, attempt.game))
     if attempt.remark != previous { heard.push(attempt.remark) }
   }
 
   heard
+}
+
+// Each new remark in a game in which he's grown to `length` straight away.
+fn remarks(lesson: Int, length: Length, seconds: Int) -> List<Text> {
+  var attempt = Attempt(lessons[lesson])
+  play_until(edit attempt, seconds, [Cue { at: 0.0, length }])
 }
 
 test "each crack in the avalanche is explained by the load that had built up" {
@@ -76,6 +86,42 @@ test "a player who has overgrown him is told why, and then what to do" {
 
 test "pacing on top isn't called being stuck" {
   expect remarks(7, 100, 40) == ["To push that, he has to weigh more than 500 g."]
+}
+
+test "in Dead Weight, a player who takes their time isn't told to restart" {
+  var attempt = Attempt(lessons[7])
+  cues = [Cue { at: 0.2, length: 174 }, Cue { at: 35.0, length: 193 }]
+  expect not play_until(edit attempt, 60, cues).has(stuck)
+  expect mark(attempt.game, lessons[7].par).stars() == 3
+}
+
+test "in The Final Exam, nothing hides what he has to weigh to push the iron" {
+  var attempt = Attempt(lessons[11])
+  cues = [Cue { at: 0.8, length: 135 }, Cue { at: 9.0, length: 186 }, Cue { at: 30.0, length: 225 }]
+  expect not play_until(edit attempt, 29, cues).has(stuck)
+  expect attempt.remark == "To push that, he has to weigh more than 900 g."
+  expect not play_until(edit attempt, 60, cues).has(stuck)
+  expect mark(attempt.game, lessons[11].par).stars() == 3
+}
+
+test "in Soft Landing, he's called stuck on top once there's nothing left to push" {
+  var attempt = Attempt(lessons[8])
+  _ = play_until(edit attempt, 25, [Cue { at: 0.0, length: 208 }])
+  expect attempt.remark == stuck and attempt.game.walker.body.y == 0.0
+
+  // He goes on stepping over the gaps, which would otherwise be remarked on.
+  expect play_until(edit attempt, 60, []).is_empty()
+}
+
+test "in Pick Your Moment, he's told what the iron takes, and then that he's stuck behind it" {
+  var attempt = Attempt(lessons[4])
+  cues = [Cue { at: 0.0, length: 181 }, Cue { at: each(4.65, 8.25), length: 182 }]
+  expect play_until(edit attempt, 15, cues)[1..]
+    == ["To push that, he has to weigh more than 3,000 g.", stuck]
+}
+
+test "he's never called stuck in a lesson that's left alone" {
+  expect not remarks(each(0..lessons.size), 100, 60).has(stuck)
 }
 
 test "each jar that breaks is heard once, though its pieces fall again" {
