@@ -144,3 +144,88 @@ test "time goes on after the splash, so that he sinks and swims" {
   _ = attempt.advance(20.004, false)
   expect attempt.game.ending() == :splash and attempt.game.ticks == 2400
 }
+
+// This finds out by playing. He paces there and back at each length in turn, a tap at a time.
+fn is_stranded(start: Cupboard) -> Bool {
+  var game = copy start
+  while game.newt.length <= game.tank.fits() {
+    for _ in 0..2 {
+      facing = copy game.walker.facing
+      while game.walker.facing == facing {
+        game.tick(false)
+        if game.walker.gait == :pushing or game.walker.body.place == :air { return false }
+      }
+    }
+
+    game.tick(true)
+  }
+
+  true
+}
+
+// Whether the boards and things would keep still for the next few ticks.
+fn is_still(start: Cupboard) -> Bool {
+  var game = copy start
+  for _ in 0..3 { game.tick(false) }
+  game.shelves == start.shelves
+    and game.things.filter(it => it.body.place != :water)
+      == start.things.filter(it => it.body.place != :water)
+}
+
+// A player follows the solution for some seconds, and then makes presses of their own. Each is a
+// wait and then a hold.
+type LessonIndex = Int where 0 <= it < 12
+type SecondsFollowed = Int where 0 <= it <= 18
+type Presses = List<(u8, u8)> where it.size <= 3
+
+fn astray(lesson: Lesson, followed: Int, presses: Presses) -> Cupboard {
+  var game = copy lesson.start
+  while game.ticks < followed * 120 { game.tick(calls_for_charm(lesson.solution, game)) }
+  for (waited, held) in presses {
+    for _ in 0..Int(waited) * 4 { game.tick(false) }
+    for _ in 0..Int(held) * 2 { game.tick(true) }
+  }
+
+  game
+}
+
+test "in any game of the lessons, he's called stuck from his third turn, just when he's stranded" (
+  index: LessonIndex,
+  followed: SecondsFollowed,
+  presses: Presses,
+) {
+  set_time_limit(240s)
+  var attempt = Attempt { game: astray(lessons[index], followed, presses) }, turns = 0
+  var is_due = false
+  while turns < 4 and attempt.game.ending() is none {
+    has_turned = attempt.tick(false).any(event => event is :turned(_))
+    turns = if attempt.game.walker.body.place == :air { 0 } else { turns + Int(has_turned) }
+    if has_turned and turns >= 3 and not is_due {
+      is_due = is_still(attempt.game) and is_stranded(attempt.game)
+    }
+
+    expect (attempt.remark == stuck) == is_due
+  }
+}
+
+test "no game of the lessons ends in a splash once he's been called stuck" (
+  index: LessonIndex,
+  followed: SecondsFollowed,
+  presses: Presses,
+  waited: u8,
+) {
+  set_time_limit(240s)
+  var attempt = Attempt { game: astray(lessons[index], followed, presses) }
+  pass_ticks(edit attempt, 3000 + Int(waited) * 5, false)
+  if attempt.remark != stuck { return }
+
+  // One hold goes on to the tank's limit, and at each centimeter a copy of the game lets go.
+  var held = copy attempt.game
+  while held.newt.length < held.tank.fits() and held.ending() is none {
+    length = min(held.newt.length + 10, held.tank.fits())
+    while held.newt.length < length and held.ending() is none { held.tick(true) }
+    var released = copy held
+    for _ in 0..2400 { released.tick(false) }
+    expect released.ending() != :splash
+  }
+}
