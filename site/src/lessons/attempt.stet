@@ -1,5 +1,6 @@
 // One go at one lesson. This turns the page's frames into the game's ticks.
 import ../rules/cupboard { Cupboard }
+import ../rules/dead_end { is_dead_end }
 import ../rules/space { tick_seconds }
 import ./events { Event, events_between }
 import ./lesson { Cue, Lesson, calls_for_charm }
@@ -16,6 +17,7 @@ pub type Attempt {
   pub readonly remark: Text = "Hold Space, the button or the cupboard. A tap adds a millimeter.",
   script: List<Cue> = [],
   idle_turns: Int = 0,
+  is_stuck: Bool = false,
   spare_seconds: F64 = 0.0,
   unspent_taps: Size = 0,
 }
@@ -87,7 +89,10 @@ pub fn Attempt.advance(edit self, seconds: F64, is_held: Bool) -> List<Event> {
 fn Attempt.tick(edit self, is_charmed: Bool) -> List<Event> {
   before = copy @game
   @game.tick(is_charmed)
-  if is_charmed or @game.walker.body.place == :air { @idle_turns = 0 }
+  if is_charmed or @game.walker.body.place == :air {
+    @idle_turns = 0
+    @is_stuck = false
+  }
 
   for edit memory in @recent { memory.age += tick_seconds }
   @recent.retain(memory => memory.age < seconds_remembered)
@@ -99,9 +104,12 @@ fn Attempt.tick(edit self, is_charmed: Bool) -> List<Event> {
 fn Attempt.notice(edit self, event: Event) {
   @recent.push(Memory { event })
 
-  // Pacing on top is just the player thinking. Lower down, it may be a dead end.
-  if event is :turned(_) and @game.walker.body.y > 0.0 { @idle_turns += 1 }
-  if @idle_turns >= turns_before_nudge {
+  if event is :turned(_) and not @is_stuck {
+    @idle_turns += 1
+    @is_stuck = @idle_turns >= turns_before_nudge and is_dead_end(@game)
+  }
+
+  if @is_stuck {
     @remark = "Stuck? He can't shrink, but you can restart."
   } else if event.remark(@game) is some(remark) {
     @remark = remark

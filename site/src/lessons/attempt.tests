@@ -84,7 +84,7 @@ test "a player who has overgrown him is told why, and then what to do" {
   ]
 }
 
-test "pacing on top isn't called being stuck" {
+test "pacing by an iron that he could grow to push isn't called being stuck" {
   expect remarks(7, 100, 40) == ["To push that, he has to weigh more than 500 g."]
 }
 

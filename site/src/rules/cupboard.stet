@@ -178,11 +178,17 @@ pub fn Cupboard.ending(self) -> Ending? {
     :shelf(_) | :air => return none
   }
 
-  if @things.all(thing => @is_at_rest(thing)) { ending } else { none }
+  if @are_things_at_rest() { ending } else { none }
+}
+
+pub fn Cupboard.are_things_at_rest(self) -> Bool {
+  claim result == every thing in @things { is_settled(self, thing) }
+
+  @things.all(thing => @is_at_rest(thing))
 }
 
 // This is written apart from `is_at_rest`, which tries the load on a copy of the shelf.
-spec fn is_settled(game: Cupboard, thing: Thing) -> Bool {
+pub spec fn is_settled(game: Cupboard, thing: Thing) -> Bool {
   match thing.body.place {
     :air => false
     :floor | :rim | :water => true

@@ -12,7 +12,7 @@ table ticks_per_millimeter(ticks_charmed: Int) -> Int {
 // change his length.
 pub type Newt { pub readonly length: Length = starting_length, ticks_charmed: Int = 0 }
 
-pub fn Newt.new() -> Newt { Newt {} }
+pub fn Newt.new(length: Length = starting_length) -> Newt { Newt { length } }
 
 pub fn Newt.weight(self) -> Specks {
   claim result == @length * @length * @length

@@ -1,6 +1,6 @@
 // The newt's own mind, such as it is. He walks until something stops him, and then turns round.
 import ./body { Body, Tank }
-import ./measures { Specks }
+import ./measures { Length, Specks }
 import ./newt { Newt }
 import ./shelf { Shelf }
 import ./space { Side, cupboard_width }
@@ -107,6 +107,18 @@ fn Walker.amble(edit self, newt: Newt, edit things: List<Thing>, shelves: [Shelf
 fn Walker.turn_round(edit self, too_heavy: Specks?) {
   @facing = @facing.opposite()
   @gait = :turning(ticks_to_turn, too_heavy)
+}
+
+// Whether he'd push something from where he stands, at any length in this range.
+pub fn Walker.could_push(self, shortest: Length, longest: Length, things: [Thing], shelves: [Shelf]) -> Bool {
+  for length in reverse shortest..=longest {
+    newt = Newt(length: length)
+    row = @row_ahead(newt, things, shelves)
+    if row.members.is_empty() { break }  // A shorter newt would meet nothing either.
+    if not row.is_at_wall and row.weight < newt.weight() { return true }
+  }
+
+  false
 }
 
 // What he'd have to push to take a step: the things at his nose, and any that those are touching.
