@@ -124,6 +124,40 @@ test "he's never called stuck in a lesson that's left alone" {
   expect not remarks(each(0..lessons.size), 100, 60).has(stuck)
 }
 
+test "in Twice the Length, a tap every two seconds keeps him from being called stuck" {
+  expect remarks(1, 240, 16).last() == stuck
+
+  var attempt = Attempt(lessons[1]), cues: List<Cue> = [Cue { at: 0.0, length: 240 }]
+  for tap in 0..15 {
+    cues.push(Cue { at: 6.0 + 2.0 * F64(tap), length: 241 + tap })
+  }
+
+  expect not play_until(edit attempt, 36, cues).has(stuck)
+  expect attempt.game.newt.length == 255
+}
+
+test "once he's been called stuck, a tap lets other remarks through for three more turns" {
+  var attempt = Attempt(lessons[1])
+  expect play_until(edit attempt, 16, [Cue { at: 0.0, length: 240 }]).last() == stuck
+  expect play_until(edit attempt, 26, [Cue { at: 16.0, length: 241 }])
+    == ["At 24.1 cm, he steps over a gap that fits 23 cm."]
+  expect play_until(edit attempt, 32, []) == [stuck]
+}
+
+test "a fall starts the count of his turns afresh" {
+  // He turns at the right wall, and then walks off the top onto a shelf with no way down.
+  var room = Fittings()
+  room.oak(0, 400.0, 800.0)
+  room.oak(1, 0.0, 800.0)
+  var attempt = Attempt { game: room.finish(600.0, :right, lessons[0].start.tank) }, turns = 0
+  while turns < 4 {
+    expect attempt.remark != stuck
+    turns += attempt.tick(false).count(event => event is :turned(_))
+  }
+
+  expect attempt.remark == stuck
+}
+
 test "each jar that breaks is heard once, though its pieces fall again" {
   var attempt = Attempt(lessons[6])
   events = attempt.advance(30.0, true)
