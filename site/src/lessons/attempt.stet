@@ -87,6 +87,16 @@ pub fn Attempt.advance(edit self, seconds: F64, is_held: Bool) -> List<Event> {
 }
 
 fn Attempt.tick(edit self, is_charmed: Bool) -> List<Event> {
+  // The charm or a fall starts the count of his turns afresh. Until then, he's stuck from a third
+  // or later turn in a dead end.
+  spec has_turned = any event in result { event is :turned(_) }
+  claim if is_charmed or @game.walker.body.place == :air {
+    @idle_turns == Int(has_turned) and not @is_stuck
+  } else {
+    @idle_turns == old @idle_turns + Int(has_turned)
+      and @is_stuck == (old @is_stuck or (has_turned and @idle_turns >= 3 and is_dead_end(@game)))
+  }
+
   before = copy @game
   @game.tick(is_charmed)
   if is_charmed or @game.walker.body.place == :air {
@@ -94,21 +104,20 @@ fn Attempt.tick(edit self, is_charmed: Bool) -> List<Event> {
     @is_stuck = false
   }
 
+  events = events_between(before, @game)
+  if events.any(event => event is :turned(_)) {
+    @idle_turns += 1
+    @is_stuck = @is_stuck or (@idle_turns >= turns_before_nudge and is_dead_end(@game))
+  }
+
   for edit memory in @recent { memory.age += tick_seconds }
   @recent.retain(memory => memory.age < seconds_remembered)
-  events = events_between(before, @game)
   for event in events { @notice(event) }
   events
 }
 
 fn Attempt.notice(edit self, event: Event) {
   @recent.push(Memory { event })
-
-  if event is :turned(_) and not @is_stuck {
-    @idle_turns += 1
-    @is_stuck = @idle_turns >= turns_before_nudge and is_dead_end(@game)
-  }
-
   if @is_stuck {
     @remark = "Stuck? He can't shrink, but you can restart."
   } else if event.remark(@game) is some(remark) {
