@@ -1,6 +1,7 @@
 import test_tabs { BrowserTab, TestColor, css, wait }
 import ./lessons/syllabus { lessons }
 import ./playing { await_verdict, choose, color_at, hold_for, length_shown, open_game }
+import ./rules/body { Tank }
 
 with test_tabs
 
@@ -126,6 +127,45 @@ test "the whole game fits a phone, either way up, and a tablet" {
   expect not tab.overflows_horizontally(css("html, .desk, .blackboard, button"))
   for panel in tab.bounding_boxes(css(".desk, .blackboard, #scene")) {
     expect panel.y + panel.height <= F64(height)
+  }
+}
+
+fn shows_everything(tab: BrowserTab, width: Int, height: Int) -> Bool {
+  tab.bounding_boxes(css("main, .blackboard, #scene, .desk, .desk button")).all(it => {
+    it.x >= 0.0
+      and it.y >= 0.0
+      and it.x + it.width <= F64(width)
+      and it.y + it.height <= F64(height)
+  })
+}
+
+// How many CSS pixels the writing on the tank's label runs for. In a font of 9 px, that's 40.
+fn width_of_tank_writing(tab: BrowserTab, tank: Tank) -> Int {
+  scene = tab.bounding_box(css("#scene"))
+  middle = scene.width / 2.0 + (tank.middle() - 400.0) * scene.height / 1310.0
+  colors = List.filled_by(70, step => {
+    tab.color_at(css("#scene"), middle - 35.0 + F64(step), scene.height - 6.0)
+  })
+
+  blue = TestColor { r: 0x8f, g: 0xe6, b: 0xf5, a: 255 }
+  left = colors.find(blue) else return 0
+  right = colors.find_last_where(color => color == blue) else return 0
+  first = colors[left..right].find_where(color => color != blue) else return 0
+  last = colors[left..right].find_last_where(color => color != blue) else return 0
+  last - first + 1
+}
+
+test "a small phone shows all of a lesson at once, with labels that can be read" {
+  set_time_limit(240s)
+  (width, height) = each((375, 553), (667, 375))
+  tab = open_game()
+  tab.resize(width, height, pixel_ratio: 2.0)
+  for lesson in [lessons[1], lessons[10], lessons[11]] {
+    choose(tab, lesson.title)
+    wait(100ms)
+    expect tab.count(css(".toolbar button")) == 5 and not tab.overflows_horizontally(css("html"))
+    expect (lesson.title, shows_everything(tab, width, height)) == (lesson.title, true)
+    expect width_of_tank_writing(tab, lesson.start.tank) >= 40
   }
 }
 
