@@ -155,12 +155,12 @@ fn width_of_tank_writing(tab: BrowserTab, tank: Tank) -> Int {
   last - first + 1
 }
 
-test "a small phone shows all of a lesson at once, with labels that can be read" {
+test "a small phone shows all of each lesson at once, with labels that can be read" {
   set_time_limit(240s)
   (width, height) = each((375, 553), (667, 375))
   tab = open_game()
   tab.resize(width, height, pixel_ratio: 2.0)
-  for lesson in [lessons[1], lessons[10], lessons[11]] {
+  for lesson in lessons {
     choose(tab, lesson.title)
     wait(100ms)
     expect tab.count(css(".toolbar button")) == 5 and not tab.overflows_horizontally(css("html"))
@@ -169,7 +169,19 @@ test "a small phone shows all of a lesson at once, with labels that can be read"
   }
 }
 
-test "nothing runs off the side of any window, nor off the foot of a wide one" {
+test "labels are written at 9 CSS pixels or more, whatever a phone's size and density" {
+  set_time_limit(240s)
+  tab = open_game()
+  for (width, height) in [(360, 740), (375, 553), (390, 664), (568, 320), (844, 390)] {
+    for density in [1.0, 3.0] {
+      tab.resize(width, height, pixel_ratio: density)
+      wait(100ms)
+      expect width_of_tank_writing(tab, lessons[0].start.tank) >= 40
+    }
+  }
+}
+
+test "nothing runs off the side of any window, nor off the foot of a wide or phone-sized one" {
   set_time_limit(240s)
   tab = open_game()
 
@@ -183,7 +195,8 @@ test "nothing runs off the side of any window, nor off the foot of a wide one" {
       is_too_tall =
         tab.bounding_boxes(css(".desk, .blackboard")).any(it => it.y + it.height > F64(height))
       is_wide = width > 560 and width * 10 > height * 13
-      expect (width, height, is_too_wide, is_wide and is_too_tall) == (width, height, false, false)
+      must_fit = is_wide or (width >= 375 and height >= 553)
+      expect (width, height, is_too_wide, must_fit and is_too_tall) == (width, height, false, false)
     }
   }
 }
