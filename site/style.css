@@ -164,7 +164,7 @@ dialog footer { justify-content: center }
 }
 
 @media (max-aspect-ratio: 13/10), (max-width: 560px) {
-  main { grid-template: "board" auto "stage" minmax(20rem, 1fr) "desk" auto / minmax(0, 1fr); gap: 0; padding: 0 }
+  main { grid-template: "board" auto "stage" minmax(15rem, 1fr) "desk" auto / minmax(0, 1fr); gap: 0; padding: 0 }
   .stage { position: relative; grid-area: stage }
   .blackboard { grid-template-columns: 1fr auto; align-items: baseline; border-radius: 0 }
   .blackboard h2 { order: -1 }

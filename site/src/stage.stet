@@ -52,7 +52,7 @@ fn animate(canvas: HTMLCanvasElement) {
   loop {
     _ = resize(canvas)
     aim(pen, canvas)
-    draw_scene(pen, session.attempt)
+    draw_scene(pen, session.attempt, camera_for(canvas).least_font(window.device_pixel_ratio))
     _ = await Window.next_frame()
   }
 }
@@ -68,9 +68,13 @@ fn resize(canvas: HTMLCanvasElement) -> Bool {
   true
 }
 
+fn camera_for(canvas: HTMLCanvasElement) -> Camera {
+  Camera.fitting(F64(canvas.width), F64(canvas.height))
+}
+
 // Wipes the canvas, and sets the pen to draw in the room's millimeters.
 fn aim(pen: Pen, canvas: HTMLCanvasElement) {
-  camera = Camera.fitting(F64(canvas.width), F64(canvas.height))
+  camera = camera_for(canvas)
   pen.reset_transform()
   pen.clear_rect(0, 0, canvas.width, canvas.height)
   pen.set_transform(camera.scale, 0, 0, camera.scale, camera.x, camera.y)

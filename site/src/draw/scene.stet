@@ -14,7 +14,7 @@ import ./pupils { draw_charm, draw_pupils }
 import ./room { draw_posts }
 import ./tags { draw_labels, draw_newt_tag }
 
-pub fn draw_scene(pen: Pen, attempt: Attempt) {
+pub fn draw_scene(pen: Pen, attempt: Attempt, least_font: F64) {
   game = attempt.game
   seconds = F64(game.ticks) * tick_seconds
   is_swimming = game.walker.body.place == :water
@@ -29,12 +29,12 @@ pub fn draw_scene(pen: Pen, attempt: Attempt) {
   draw_pupils(pen, game, seconds)
   draw_things(pen, game, seconds, :behind_newt)
   if game.newt.is_growing() { draw_charm(pen, game, seconds) }
-  draw_labels(pen, game)
+  draw_labels(pen, game, least_font)
   if not is_swimming { draw_newt(pen, game, seconds) }
   draw_things(pen, game, seconds, :before_newt)
 
   for memory in attempt.recent { draw_effect(pen, game, memory) }
-  draw_newt_tag(pen, game)
+  draw_newt_tag(pen, game, least_font)
 }
 
 type Layer = underwater | behind_newt | before_newt

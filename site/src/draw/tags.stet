@@ -3,17 +3,21 @@ import ../lessons/labels { Label, labels_of }
 import ../rules/cupboard { Cupboard }
 import ../rules/gap { Gap, narrow_gaps }
 import ../rules/measures { length_text, weight_text }
-import ../rules/space { cupboard_width }
 import ./brush { Pen, box, ink, line, set_font, stroke, write }
+import ./plates { Plate, label_plates, tag_font, tag_plate }
 
 const length_color = "#8fe6f5"
 const weight_color = "#ffd76e"
-const font_size = 23.0
-const tag_height = 33.0
 
-pub fn draw_labels(pen: Pen, game: Cupboard) {
+pub fn draw_labels(pen: Pen, game: Cupboard, least_font: F64) {
   for gap in narrow_gaps(game.shelves) { draw_calipers(pen, gap) }
-  for label in labels_of(game) { draw_label(pen, label) }
+  labels = labels_of(game)
+  placed = label_plates(labels, least_font, (label, font) => {
+    set_font(pen, font)
+    pen.measure_text(writing_on(label)).width
+  })
+
+  for index, label in labels { draw_label(pen, label, placed[index]) }
 }
 
 fn draw_calipers(pen: Pen, gap: Gap) {
@@ -24,34 +28,36 @@ fn draw_calipers(pen: Pen, gap: Gap) {
   line(pen, [(gap.middle(), y), (gap.middle(), y + 45.0)], "{length_color}70", 2.0)
 }
 
-fn draw_label(pen: Pen, label: Label) {
+fn writing_on(label: Label) -> Text {
+  if label.limit == :length(true) { "✕ {label.text}" } else { label.text }
+}
+
+fn draw_label(pen: Pen, label: Label, plate: Plate) {
   claim before write(text: written) {
     if label.limit is :length(true) { written == "✕ {label.text}" } else { written == label.text }
   }
 
   claim write.calls.size == 1
+  claim before write(size: size) { identical(size, plate.font) }
 
-  text = if label.limit == :length(true) { "✕ {label.text}" } else { label.text }
-  set_font(pen, font_size)
-  width = pen.measure_text(text).width + 22.0
-  (left, top) = (label.x - width / 2.0, label.y - tag_height / 2.0)
+  (left, top, width, height) = (plate.left(), plate.top(), plate.width, plate.height())
   match label.limit {
     :length(is_outgrown) => {
       color = if is_outgrown { "#f3a59c" } else { length_color }
-      box(pen, left, top, width, tag_height, color, radius: tag_height / 2.0)
+      box(pen, left, top, width, height, color, radius: height / 2.0)
     }
     :weight(share) => {
-      box(pen, left, top, width, tag_height, weight_color, radius: 5.0)
+      box(pen, left, top, width, height, weight_color, radius: 5.0)
       stroke(pen, ink, 2.0)
-      box(pen, left, top, width * share.clamp(0.0, 1.0), tag_height, "#ff8a5c", radius: 5.0)
+      box(pen, left, top, width * share.clamp(0.0, 1.0), height, "#ff8a5c", radius: 5.0)
     }
   }
 
-  write(pen, text, label.x, label.y + 1.0, font_size, ink)
+  write(pen, writing_on(label), plate.x, plate.y + 1.0, plate.font, ink)
 }
 
 // His figures follow him about, so that the player needn't look away to read them.
-pub fn draw_newt_tag(pen: Pen, game: Cupboard) {
+pub fn draw_newt_tag(pen: Pen, game: Cupboard, least_font: F64) {
   // It gives his length, and then its cube in grams, rounded up.
   spec length = game.newt.length
   spec grams = (length * length * length + 9_999) / 10_000
@@ -64,12 +70,12 @@ pub fn draw_newt_tag(pen: Pen, game: Cupboard) {
   }
 
   claim if game.walker.body.is_standing(game.shelves) { write.calls.size == 2 }
+  claim before write(size: size) { not (size < least_font) }
 
-  body = game.walker.body
-  if not body.is_standing(game.shelves) { return }
-  x = body.x.clamp(104.0, cupboard_width - 104.0)
-  y = max(body.y - 0.36 * F64(game.newt.length) - 28.0, -116.0)
-  box(pen, x - 98.0, y - 16.0, 196.0, 32.0, "#14162bc8", radius: 16.0)
-  write(pen, length_text(game.newt.length), x - 44.0, y + 1.0, 22.0, length_color)
-  write(pen, weight_text(game.newt.weight()), x + 48.0, y + 1.0, 22.0, weight_color)
+  if not game.walker.body.is_standing(game.shelves) { return }
+  plate = tag_plate(game, least_font)
+  (x, y, height, zoom) = (plate.x, plate.y + 1.0, plate.height(), plate.font / tag_font)
+  box(pen, plate.left(), plate.top(), plate.width, height, "#14162bc8", radius: height / 2.0)
+  write(pen, length_text(game.newt.length), x - 44.0 * zoom, y, plate.font, length_color)
+  write(pen, weight_text(game.newt.weight()), x + 48.0 * zoom, y, plate.font, weight_color)
 }

@@ -3,13 +3,14 @@ import ../rules/cupboard { Cupboard, total_load }
 import ../rules/fittings { oak_strength }
 import ../rules/gap { narrow_gaps }
 import ../rules/measures { short_length_text, shown_grams, specks, weight_text }
-import ../rules/space { floor_y }
+import ../rules/space { Side, floor_y }
 
 // A limit on weight has the share of it that's in use.
 pub type Limit = weight(share: F64) | length(is_outgrown: Bool)
 
-// `subject` is for those who can't see where the label hangs.
-pub data Label { subject: Text, text: Text, x: F64, y: F64, limit: Limit }
+// `subject` is for those who can't see where the label hangs. When it's enlarged, it `spreads` to
+// just one side if there's a pin on the other that it mustn't hide.
+pub data Label { subject: Text, text: Text, x: F64, y: F64, limit: Limit, spreads: Side? = none }
 
 // They're in order from the top down.
 pub fn labels_of(game: Cupboard) -> List<Label> {
@@ -94,5 +95,6 @@ fn tipping_label(game: Cupboard, index: Int) -> Label? {
     x: end - pivot.dips.sign * 88.0,
     y: shelf.y + 46.0,
     limit: :weight((game.leverage_on(index) - of_things) / needed),
+    spreads: pivot.dips,
   }
 }

@@ -1,0 +1,82 @@
+// The plates that the labels and his tag are written on. In a small picture they're enlarged, so
+// that they can be read, and then have to make room for one another.
+import ../lessons/labels { Label }
+import ../rules/cupboard { Cupboard }
+import ../rules/space { cupboard_width }
+import ./camera
+
+// These are the usual sizes. Like all of them here, they're in the room's millimeters.
+const label_font = 23.0
+pub const tag_font = 22.0
+
+// A plate that's moved keeps this far from another, and from the edge of the view.
+const clearance = 5.0
+const margin = 3.0
+
+// x and y are its middle.
+pub data Plate { x: F64, y: F64, width: F64, font: F64 }
+
+pub fn Plate.height(self) -> F64 { @font + 10.0 }
+pub fn Plate.left(self) -> F64 { @x - @width / 2.0 }
+pub fn Plate.top(self) -> F64 { @y - @height() / 2.0 }
+
+// His tag is enlarged upward, so that it doesn't hide him.
+pub fn tag_plate(game: Cupboard, least_font: F64) -> Plate {
+  (body, font) = (game.walker.body, max(tag_font, least_font))
+  x = body.x.clamp(104.0, cupboard_width - 104.0)
+  y = max(body.y - 0.36 * F64(game.newt.length) - 28.0, -116.0) - (font - tag_font) / 2.0
+  Plate { x, y, width: 196.0 * font / tag_font, font }.kept_in_view()
+}
+
+// There's a plate for each label. They're enlarged downward, so that they don't hide their boards.
+// `measure` gives the width of a label's writing in a font.
+pub fn label_plates(
+  labels: [Label],
+  least_font: F64,
+  measure: fn(Label, F64) -> F64,
+) -> List<Plate> {
+  font = max(label_font, least_font)
+  var plates = List<Plate>()
+  for label in labels {
+    writing = measure(label, font)
+    added_width = writing * (1.0 - label_font / font)
+    x = label.x + (label.spreads?.sign else 0.0) * added_width / 2.0
+    y = label.y + (font - label_font) / 2.0
+    plate = Plate { x, y, width: writing + 22.0, font }
+    plates.push(if font == label_font { plate } else { plate.kept_in_view().clear_of(plates) })
+  }
+
+  plates
+}
+
+// In a tiny window a plate can be wider than the view, which `clamp` wouldn't allow.
+fn Plate.kept_in_view(self) -> Plate {
+  (across, down) = (@width / 2.0 + margin, @height() / 2.0 + margin)
+  x = min(max(@x, camera.left + across), camera.right - across)
+  y = min(max(@y, camera.top + down), camera.bottom - down)
+  Plate { ..self, x, y }
+}
+
+// Makes the shortest move to one side or down that clears the others, if there is one.
+fn Plate.clear_of(self, others: [Plate]) -> Plate {
+  var places: List<Plate> = [self]
+  for other in others {
+    (across, down) = @spacing_from(other)
+    places.push(Plate { ..self, x: other.x - across - clearance })
+    places.push(Plate { ..self, x: other.x + across + clearance })
+    places.push(Plate { ..self, y: other.y + down + clearance })
+  }
+
+  places.retain(it => it == it.kept_in_view() and not others.any(other => it.covers(other)))
+  places.min_by(it => (it.x - @x).abs() + (it.y - @y).abs()) else self
+}
+
+fn Plate.covers(self, other: Plate) -> Bool {
+  (across, down) = @spacing_from(other)
+  (@x - other.x).abs() < across and (@y - other.y).abs() < down
+}
+
+// How far apart their middles are when they touch side by side, and one above the other.
+fn Plate.spacing_from(self, other: Plate) -> (F64, F64) {
+  ((@width + other.width) / 2.0, (@height() + other.height()) / 2.0)
+}

@@ -1,0 +1,72 @@
+import ../lessons/labels { labels_of }
+import ../lessons/lesson { calls_for_charm }
+import ../lessons/syllabus { lessons }
+import ./camera { Camera }
+
+// A letter is `breadth` times as wide as its font is high. In Arial, that's about 0.46.
+fn plates_of(game: Cupboard, least_font: F64, breadth: F64) -> List<Plate> {
+  label_plates(labels_of(game), least_font, (label, font) => F64(label.text.size) * font * breadth)
+    + [tag_plate(game, least_font)]
+}
+
+fn are_apart(one: Plate, other: Plate) -> Bool {
+  max(one.left(), other.left()) >= min(one.left() + one.width, other.left() + other.width)
+    or max(one.top(), other.top()) >= min(one.top() + one.height(), other.top() + other.height())
+}
+
+test "on a phone, the labels and his tag are 9 px, whole and apart, all through each solution" {
+  set_time_limit(120s)
+  lesson = lessons[each(0..lessons.size)]
+  breadth = each(0.42, 0.46, 0.5, 0.56)
+  var game = copy lesson.start
+  while game.ending() is none {
+    for height in 240..=500 by 5 {
+      view = Camera.fitting(375.0, F64(height))
+      plates = plates_of(game, view.least_font(1.0), breadth)
+      for index, plate in plates {
+        expect plate.font * view.scale >= 9.0
+        expect plate.left() > -45.001 and plate.left() + plate.width < 845.001
+        expect plate.top() > -135.001 and plate.top() + plate.height() < 1175.001
+
+        // Once he's below the top, his tag passes in front of labels, as it does on a desktop.
+        if index == plates.size - 1 and game.walker.body.y > 0.0 { continue }
+        expect plates[..index].all(other => are_apart(plate, other))
+      }
+    }
+
+    for _ in 0..60 { game.tick(calls_for_charm(lesson.solution, game)) }
+  }
+}
+
+test "as a lesson starts on a small phone, each label is still under what it's about" {
+  game = lessons[each(0..lessons.size)].start
+  plates = plates_of(game, 44.0, each(0.42, 0.46, 0.5))
+  for index, label in labels_of(game) {
+    plate = plates[index]
+    expect plate.x.is_near(label.x, plate.width / 4.0) and plate.top().is_near(label.y, 45.0)
+  }
+}
+
+test "no enlarged label hides the pin of a blue board" {
+  game = lessons[each(0..lessons.size)].start
+  plates = plates_of(game, each(32.0, 44.0), 0.46)
+  for shelf in game.shelves {
+    pivot = shelf.pivot else continue
+    pin = Plate { x: pivot.x, y: shelf.y + 33.0, width: 16.0, font: 6.0 }
+    expect plates.all(plate => are_apart(plate, pin))
+  }
+}
+
+test "in a desktop window, every label keeps its size and place" {
+  game = lessons[each(0..lessons.size)].start
+  plates = plates_of(game, Camera.fitting(2560.0, 1200.0).least_font(2.0), 0.46)
+  for index, label in labels_of(game) {
+    expect (plates[index].x, plates[index].y, plates[index].font) == (label.x, label.y, 23.0)
+  }
+
+  expect plates.last() is some(tag) and (tag.y, tag.width, tag.font) == (-64.0, 196.0, 22.0)
+}
+
+test "a picture of one pixel still has a plate for each label" {
+  expect plates_of(lessons[11].start, Camera.fitting(1.0, 1.0).least_font(3.0), 0.46).size == 8
+}
