@@ -181,6 +181,21 @@ test "labels are written at 9 CSS pixels or more, whatever a phone's size and de
   }
 }
 
+test "on a small phone, no banner covers the cupboard's labels" {
+  set_time_limit(120s)
+  (width, height) = each((375, 553), (667, 375))
+  tab = open_game()
+  tab.resize(width, height)
+  choose(tab, "The Final Exam")
+  half_cupboard = 400.0 * tab.bounding_box(css("#scene")).height / 1310.0
+  for command in ["Pause", "Show me"] {
+    tab.click(command)
+    banner = tab.bounding_box(css(".banner"))
+    expect banner.x >= 0.0 and banner.x + banner.width <= F64(width) / 2.0 - half_cupboard
+    expect not banner.overlaps(tab.bounding_box(css(".blackboard")))
+  }
+}
+
 test "nothing runs off the side of any window, nor off the foot of a wide or phone-sized one" {
   set_time_limit(240s)
   tab = open_game()
