@@ -175,6 +175,12 @@ dialog footer { justify-content: center }
   .remark { min-height: 2.5em; margin-block: -0.25rem }
 }
 
+/* On a phone, a banner would hide a label, and the blackboard's shadow would dim his tag. */
+@media (max-height: 520px), (max-width: 560px) {
+  .banner { bottom: 0.2rem; left: 0.2rem; translate: none; padding-inline: 0.4rem; font-size: 0.7rem }
+  .blackboard { box-shadow: inset 0 0 14px #0008 }
+}
+
 /* This is a small phone's desk, when it's beside the cupboard. */
 @container (max-width: 10rem) {
   .gauges { grid-template-columns: repeat(auto-fit, minmax(3.7rem, 1fr)) }
