@@ -120,6 +120,17 @@ test "a board is drawn until it breaks" {
   expect color_at(tab, 480.0, -3.0).a == 0
 }
 
+test "the page says that he's stuck, until the game is restarted" {
+  set_time_limit(120s)
+  tab = open_game()
+  choose(tab, "Twice the Length")
+  hold_for(tab, 3800ms)
+  wait(12s)
+  expect tab.texts(css(".remark")) == ["Stuck? He can't shrink, but you can restart."]
+  tab.click("Restart")
+  expect tab.has_text(css(".remark"), "Hold Space")
+}
+
 test "the whole game fits a phone, either way up, and a tablet" {
   (width, height) = each((360, 740), (844, 390), (667, 375), (1024, 768))
   tab = open_game()

@@ -173,6 +173,13 @@ test "in Soft Landing's demonstration, each board tips once and the cushion catc
     == ["Over it tips!", "Over it tips!", "The cushion caught it."]
 }
 
+test "each lesson's demonstration plays a game that's worth three stars" {
+  lesson = lessons[each(0..lessons.size)]
+  var attempt = Attempt.demonstration(lesson)
+  _ = attempt.advance(60.0, false)
+  expect mark(attempt.game, lesson.par).stars() == 3
+}
+
 test "time goes on after the splash, so that he sinks and swims" {
   var attempt = Attempt.demonstration(lessons[9])
   _ = attempt.advance(20.004, false)
