@@ -192,6 +192,36 @@ test "labels are written at 9 CSS pixels or more, whatever a phone's size and de
   }
 }
 
+// How many CSS pixels wide the cream plate is that's over a thing's base. "400 g" takes 23 at 9 px.
+fn width_of_weight_plate(tab: BrowserTab, x: F64, y: F64) -> Int {
+  scene = tab.bounding_box(css("#scene"))
+  scale = scene.height / 1310.0
+  colors = List.filled_by(40, step => {
+    across = scene.width / 2.0 + (x - 400.0) * scale - 20.0 + F64(step)
+    tab.color_at(css("#scene"), across, (y + 118.0) * scale)
+  })
+
+  cream = TestColor { r: 0xf7, g: 0xec, b: 0xd0, a: 255 }
+  left = colors.find(cream) else return 0
+  right = colors.find_last_where(color => color == cream) else return 0
+  expect colors[left..right].count(color => color.g < 120) >= 4
+  right - left + 1
+}
+
+test "on a small phone, the weights of a cushion, a jar and an iron can be read" {
+  set_time_limit(120s)
+  (width, height) = each((375, 553), (667, 375))
+  tab = open_game()
+  tab.resize(width, height, pixel_ratio: 2.0)
+  choose(tab, "Soft Landing")
+  wait(100ms)
+  expect width_of_weight_plate(tab, 225.0, 0.0) >= 23
+  expect width_of_weight_plate(tab, 570.0, 0.0) >= 23
+  choose(tab, "The Final Exam")
+  wait(100ms)
+  expect width_of_weight_plate(tab, 300.0, 600.0) >= 23
+}
+
 test "on a small phone, no banner covers the cupboard's labels" {
   set_time_limit(120s)
   (width, height) = each((375, 553), (667, 375))

@@ -1,9 +1,12 @@
-// The plates that the labels and his tag are written on. In a small picture they're enlarged, so
-// that they can be read, and then have to make room for one another.
+// The plates that the labels, his tag and the things' weights are written on. In a small picture
+// they're enlarged, so that they can be read, and then have to make room for one another.
 import ../lessons/labels { Label }
 import ../rules/cupboard { Cupboard }
+import ../rules/measures { weight_text }
 import ../rules/space { cupboard_width }
+import ../rules/thing { Thing }
 import ./camera
+import ./props { base_of, painted_font }
 
 // These are the usual sizes. Like all of them here, they're in the room's millimeters.
 const label_font = 23.0
@@ -47,6 +50,33 @@ pub fn label_plates(
   }
 
   plates
+}
+
+pub data WeightPlate { thing: Thing, plate: Plate }
+
+// There's a plate for each thing that he could bump into, other than a pair, if its painted weight
+// is too small. It sits low on the thing, between his tag and the board's label, and keeps clear of
+// the plates that are `placed` already.
+pub fn weight_plates(
+  game: Cupboard,
+  placed: [Plate],
+  least_font: F64,
+  measure: fn(Str, F64) -> F64,
+) -> List<WeightPlate> {
+  var weights = List<WeightPlate>(), taken: List<Plate> = copy placed
+  for thing in game.things {
+    could_bump =
+      thing.lane == :middle and not thing.is_broken and not thing.body.has_left_cupboard()
+    if not could_bump or painted_font(thing.kind) >= least_font { continue }
+
+    (x, y) = base_of(thing, game)
+    width = measure(weight_text(thing.weight()), least_font) + 12.0
+    plate = Plate { x, y: y - 18.0, width, font: least_font }.kept_in_view().clear_of(taken)
+    taken.push(plate)
+    weights.push(WeightPlate { thing, plate })
+  }
+
+  weights
 }
 
 // In a tiny window a plate can be wider than the view, which `clamp` wouldn't allow.

@@ -5,8 +5,10 @@ import ./camera { Camera }
 
 // A letter is `breadth` times as wide as its font is high. In Arial, that's about 0.46.
 fn plates_of(game: Cupboard, least_font: F64, breadth: F64) -> List<Plate> {
-  label_plates(labels_of(game), least_font, (label, font) => F64(label.text.size) * font * breadth)
-    + [tag_plate(game, least_font)]
+  labels =
+    label_plates(labels_of(game), least_font, (it, font) => F64(it.text.size) * font * breadth)
+  weights = weight_plates(game, labels, least_font, (text, font) => F64(text.size) * font * breadth)
+  labels + weights.map(weight => weight.plate) + [tag_plate(game, least_font)]
 }
 
 fn are_apart(one: Plate, other: Plate) -> Bool {
@@ -68,5 +70,23 @@ test "in a desktop window, every label keeps its size and place" {
 }
 
 test "a picture of one pixel still has a plate for each label" {
-  expect plates_of(lessons[11].start, Camera.fitting(1.0, 1.0).least_font(3.0), 0.46).size == 8
+  // There are seven labels, the iron's weight and his tag.
+  expect plates_of(lessons[11].start, Camera.fitting(1.0, 1.0).least_font(3.0), 0.46).size == 9
+}
+
+// The grams, the place and the font of each weight that has a plate as a lesson starts.
+fn enlarged(lesson: Int, least_font: F64) -> List<(Int, F64, F64, F64)> {
+  weight_plates(lessons[lesson].start, [], least_font, (text, font) => F64(text.size) * font * 0.5)
+    .map(it => (Int(it.thing.grams), it.plate.x, it.plate.y, it.plate.font))
+}
+
+test "on a phone, what he could bump into has its weight on a plate, unless it's a pair" {
+  expect enlarged(8, 44.0) == [(400, 225.0, -17.0, 44.0), (350, 570.0, -17.0, 44.0)]
+  expect enlarged(11, 44.0) == [(900, 300.0, 583.0, 44.0)]
+  expect enlarged(9, 44.0).is_empty()
+}
+
+test "a weight that's painted large enough has no plate" {
+  expect enlarged(8, 15.0).is_empty() and enlarged(11, 19.0).is_empty()
+  expect enlarged(8, 16.0) == [(350, 570.0, -17.0, 16.0)]
 }

@@ -12,6 +12,13 @@ const potions: List<Text> = ["#6fdc8c", "#c58bff", "#ff7fa8", "#5fd0f0", "#f2d75
 const glass = "#cfeeff38"
 const glass_edge = "#dff4ffb0"
 
+// The size of the weight that's painted on a thing.
+pub table painted_font(kind: Kind) -> F64 {
+  :jar              => 15.0
+  :iron             => 19.0
+  :book or :cushion => 21.0
+}
+
 // A thing's place in the cupboard's list decides its looks, so it keeps them as it moves.
 pub fn potion_of(index: Int) -> Str { potions[index.floor_mod(potions.size)] }
 
@@ -37,7 +44,7 @@ pub fn draw_thing(pen: Pen, game: Cupboard, index: Int, seconds: F64) {
 
 // The rules treat a thing as a point on a line. The picture gives it depth, keeps it inside the
 // tank's glass, and sits a whole jar on top of a cushion.
-fn base_of(thing: Thing, game: Cupboard) -> (F64, F64) {
+pub fn base_of(thing: Thing, game: Cupboard) -> (F64, F64) {
   // Only a whole jar is ever drawn higher than the back of its board.
   claim if result.1 < thing.body.y - 10.0 { thing.kind == :jar and not thing.is_broken }
 
@@ -82,7 +89,7 @@ fn draw_jar(pen: Pen, index: Int, weight: Str, seconds: F64) {
   )
   line(pen, [(-20.0, 20.0 - height), (-20.0, -36.0)], "#ffffff80", 3.5)
   box(pen, -22.0, -28.0, 44.0, 19.0, "#f7ecd0", radius: 3.0)
-  write(pen, weight, 0.0, -18.0, 15.0, ink)
+  write(pen, weight, 0.0, -18.0, painted_font(:jar), ink)
 }
 
 fn draw_specimen(pen: Pen, index: Int) {
@@ -120,7 +127,7 @@ fn draw_books(pen: Pen, weight: Str) {
   for x in [-41.0, 37.0] { box(pen, x, -32.0, 4.0, 32.0, "#e9c87a") }
   box(pen, -38.0, -54.0, 82.0, 22.0, "#2f7f68", radius: 5.0)
   box(pen, -31.0, -49.0, 75.0, 12.0, "#f7ecd0")
-  write(pen, weight, 0.0, -15.0, 21.0, "#fff3d0")
+  write(pen, weight, 0.0, -15.0, painted_font(:book), "#fff3d0")
 }
 
 fn draw_iron(pen: Pen, weight: Str) {
@@ -132,7 +139,7 @@ fn draw_iron(pen: Pen, weight: Str) {
     "#596173",
   )
   line(pen, [(-28.0, -37.0), (-20.0, -53.0), (4.0, -53.0)], "#a3adbf", 3.0)
-  write(pen, weight, 0.0, -19.0, 19.0, "#ffffff")
+  write(pen, weight, 0.0, -19.0, painted_font(:iron), "#ffffff")
 }
 
 fn draw_cushion(pen: Pen, weight: Str) {
@@ -149,5 +156,5 @@ fn draw_cushion(pen: Pen, weight: Str) {
     for y in [-30.0, -4.0] { disc(pen, x, y, 5.0, "#e9c87a") }
   }
 
-  write(pen, weight, 0.0, -19.0, 21.0, "#fff3d0")
+  write(pen, weight, 0.0, -19.0, painted_font(:cushion), "#fff3d0")
 }

@@ -4,7 +4,7 @@ import ../rules/cupboard { Cupboard }
 import ../rules/gap { Gap, narrow_gaps }
 import ../rules/measures { length_text, weight_text }
 import ./brush { Pen, box, ink, line, set_font, stroke, write }
-import ./plates { Plate, label_plates, tag_font, tag_plate }
+import ./plates { Plate, WeightPlate, label_plates, tag_font, tag_plate, weight_plates }
 
 const length_color = "#8fe6f5"
 const weight_color = "#ffd76e"
@@ -12,12 +12,27 @@ const weight_color = "#ffd76e"
 pub fn draw_labels(pen: Pen, game: Cupboard, least_font: F64) {
   for gap in narrow_gaps(game.shelves) { draw_calipers(pen, gap) }
   labels = labels_of(game)
-  placed = label_plates(labels, least_font, (label, font) => {
-    set_font(pen, font)
-    pen.measure_text(writing_on(label)).width
-  })
-
+  placed = label_plates(labels, least_font, (label, font) => width_of(pen, writing_on(label), font))
   for index, label in labels { draw_label(pen, label, placed[index]) }
+
+  weights = weight_plates(game, placed, least_font, (text, font) => width_of(pen, text, font))
+  for weight in weights { draw_weight(pen, weight) }
+}
+
+fn width_of(pen: Pen, text: Str, font: F64) -> F64 {
+  set_font(pen, font)
+  pen.measure_text(text).width
+}
+
+fn draw_weight(pen: Pen, weight: WeightPlate) {
+  claim before write(text: text) { text == "{Int(weight.thing.grams).with_commas()} g" }
+  claim write.calls.size == 1
+  claim before write(size: size) { identical(size, weight.plate.font) }
+
+  plate = weight.plate
+  box(pen, plate.left(), plate.top(), plate.width, plate.height(), "#f7ecd0", radius: 5.0)
+  stroke(pen, ink, 2.0)
+  write(pen, weight_text(weight.thing.weight()), plate.x, plate.y + 1.0, plate.font, ink)
 }
 
 fn draw_calipers(pen: Pen, gap: Gap) {
