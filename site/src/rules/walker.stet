@@ -7,7 +7,7 @@ import ./space { Side, cupboard_width }
 import ./thing { Thing }
 
 // Speeds are in millimeters a second.
-const walking_speed = 135.0
+pub const walking_speed = 135.0
 const pushing_speed = 95.0
 pub const ticks_to_turn = 40
 
@@ -110,7 +110,13 @@ fn Walker.turn_round(edit self, too_heavy: Specks?) {
 }
 
 // Whether he'd push something from where he stands, at any length in this range.
-pub fn Walker.could_push(self, shortest: Length, longest: Length, things: [Thing], shelves: [Shelf]) -> Bool {
+pub fn Walker.could_push(
+  self,
+  shortest: Length,
+  longest: Length,
+  things: [Thing],
+  shelves: [Shelf],
+) -> Bool {
   for length in reverse shortest..=longest {
     newt = Newt(length: length)
     row = @row_ahead(newt, things, shelves)

@@ -1,0 +1,26 @@
+import ../lessons/marks { mark }
+import ./review { review }
+
+test "a seed always gives the same draft, or else has no room for one" (seed: u32) {
+  first = draft(seed, "A Draft") catch _ {
+    expect draft(seed, "A Draft") fails NoRoom {}
+    return
+  }
+
+  expect draft(seed, "A Draft") == first
+}
+
+test "most drafts earn three stars by the route that was intended, and they use every step" {
+  var drafts = 0, sound = List<Draft>()
+  for seed in 0..400 {
+    it = draft(seed, "A Draft") catch _ { continue }
+    shown = review(it.quiz)
+    drafts += 1
+    if shown.route == it.route and mark(shown.end, it.quiz.par).stars() == 3 { sound.push(it) }
+  }
+
+  expect sound.size * 4 > drafts * 3
+  expect Step.all.all(step => sound.any(it => it.route.has(step)))
+}
+
+expect brief_for([:tip, :squeeze]) == "Pencils down, wands up. He has to tip, squeeze and splash."
