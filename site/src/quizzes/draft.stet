@@ -5,6 +5,7 @@ import ../lessons/lesson { Lesson, calls_for_charm }
 import ../rules/body { Tank, rim_y }
 import ../rules/cupboard { Cupboard }
 import ../rules/space { Side, row_height, tick_seconds, ticks_per_second }
+import ./furnishing { furnish }
 import ./plan { NoRoom, Plan, round_up }
 import ./step { Step, route_of }
 import ./walk { Walk, far_wall }
@@ -26,7 +27,11 @@ pub fn draft(seed: Int, title: Str) -> Draft {
     barrier_x = lay_row(edit plan, row, game, barrier_x)
   }
 
-  end = fallen_to(rim_y, plan.room.finish(newt_x, facing, no_tank), plan)
+  if plan.has_shoved { fail NoRoom {} }
+
+  unfurnished = plan.room.finish(newt_x, facing, no_tank)
+  end = fallen_to(rim_y, unfurnished, plan)
+  furnish(edit plan, unfurnished)
   start = plan.room.finish(newt_x, facing, tank_under(edit plan, end.walker.body.x))
   (route, par) = (route_of(plan.steps), round_up(plan.length + 5, 5))
   Draft { quiz: Lesson { title, brief: brief_for(route), par, solution: plan.cues, start }, route }

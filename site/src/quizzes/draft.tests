@@ -23,4 +23,13 @@ test "most drafts earn three stars by the route that was intended, and they use 
   expect Step.all.all(step => sound.any(it => it.route.has(step)))
 }
 
+test "a draft has a board in every row" {
+  for seed in 0..400 {
+    it = draft(seed, "A Draft") catch _ { continue }
+    expect [0.0, 200.0, 400.0, 600.0, 800.0].all(
+      y => it.quiz.start.shelves.any(shelf => shelf.y == y)
+    )
+  }
+}
+
 expect brief_for([:tip, :squeeze]) == "Pencils down, wands up. He has to tip, squeeze and splash."
