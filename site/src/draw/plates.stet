@@ -101,7 +101,7 @@ fn Plate.clear_of(self, others: [Plate]) -> Plate {
   places.min_by(it => (it.x - @x).abs() + (it.y - @y).abs()) else self
 }
 
-fn Plate.covers(self, other: Plate) -> Bool {
+pub fn Plate.covers(self, other: Plate) -> Bool {
   (across, down) = @spacing_from(other)
   (@x - other.x).abs() < across and (@y - other.y).abs() < down
 }

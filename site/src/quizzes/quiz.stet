@@ -1,0 +1,18 @@
+import ../lessons/lesson { Lesson }
+import ./draft { draft }
+
+pub const quiz_count = 999
+pub type QuizNumber = Int where 1 <= it <= quiz_count
+
+// Finding a seed whose draft is good enough takes far too long for a page, so tools/choose_seeds
+// found them. Line 37 is for quiz 37.
+const seed_lines: Str = embed "seeds.txt"
+const seeds = seed_lines.lines().map(line => line.to_int() else panic("a seed isn't a number"))
+
+pub fn quiz(number: QuizNumber) -> Lesson {
+  chosen = draft(seeds[number - 1], "Pop Quiz {number}") catch _ {
+    panic("a quiz's seed has no draft")
+  }
+
+  chosen.quiz
+}

@@ -1,0 +1,67 @@
+import ../lessons/attempt { Attempt }
+import ../lessons/lesson { Cue }
+import ../lessons/marks { mark }
+import ./review { review }
+import ./standards { fault_in, grade_of, played }
+import ./step { Step }
+
+expect seeds.size == quiz_count
+
+test "every quiz is tidy, fair and hard enough for its number" {
+  set_time_limit(600s)
+  first = 1 + 111 * each(0..9)
+  for number in first..first + 111 {
+    expect (number, fault_in(quiz(number), grade_of(number))) == (number, none)
+  }
+}
+
+test "every quiz's demonstration earns three stars within 45 seconds" {
+  set_time_limit(600s)
+  for number in 1..=999 {
+    it = quiz(number)
+    var attempt = Attempt.demonstration(it)
+    for _ in 0..45 {
+      if attempt.game.ending() is none { _ = attempt.advance(1.0, false) }
+      expect not attempt.remark.starts_with("Stuck?")
+    }
+
+    expect (number, mark(attempt.game, it.par).stars()) == (number, 3)
+  }
+}
+
+test "the quizzes are varied, and each one's brief gives its route" {
+  set_time_limit(600s)
+  quizzes = List.filled_by(999, index => quiz(index + 1))
+  routes = quizzes.map(it => review(it).route)
+  for index, it in quizzes {
+    expect quizzes[..index].all(other => other.start.shelves != it.start.shelves)
+    expect index == 0 or routes[index] != routes[index - 1]
+    expect it.brief.ends_with("to {routes[index].map(step => step.name).join(", ")} and splash.")
+  }
+
+  expect Set.of(routes).size >= 50
+  for step in Step.all { expect routes.count(route => route.has(step)) >= 150 }
+}
+
+test "the quizzes get harder after 5 and 20, and aren't won by doing nothing or by holding on" {
+  (number, kinds, holds) = each((5, 2, 1), (6, 3, 2), (20, 3, 2), (21, 4, 3), (999, 4, 3))
+  it = quiz(number)
+  expect review(it).route.size >= kinds and review(it).holds >= holds
+
+  var idle = Attempt(it), held = Attempt(it)
+  for _ in 0..60 {
+    expect idle.advance(1.0, false).all(event => event is :turned(_))
+    expect idle.game.walker.body.y == 0.0 and not idle.remark.starts_with("Stuck?")
+  }
+
+  _ = held.advance(60.0, true)
+  expect held.game.ending() is some(:wedged | :missed)
+}
+
+test "no single hold from the very start earns three stars" {
+  set_time_limit(240s)
+  it = quiz(each(6, 21, 999))
+  for length in 101..=400 {
+    expect mark(played(it, [Cue { at: 0.0, length }], 68), it.par).stars() < 3
+  }
+}
