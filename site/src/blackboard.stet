@@ -4,7 +4,10 @@ import ./session
 pub view Blackboard() {
   <header class="blackboard">
     <h1>"The Class Newt Grows"</h1>
-    <h2>"{session.lesson_index + 1}. {session.lesson.title}"</h2>
+    match session.paper {
+      :lesson(index) => <h2>"{index + 1}. {session.lesson.title}"</h2>
+      :quiz(_) => <h2>{session.lesson.title}</h2>
+    }
     <p>{session.lesson.brief}</p>
     <p class="goal">
       "For ★★★, splash down at {short_length_text(session.lesson.par)} or less with no jar broken."

@@ -33,7 +33,6 @@ fn press_on_card(event: KeyEvent) {
 pub view Verdict(ending: Ending) {
   live game = session.attempt.game
   live has_passed = ending == :splash and not session.attempt.is_demonstration()
-  live is_last = session.lesson_index == lessons.size - 1
 
   <dialog.AlertDialog
     class="verdict"
@@ -56,13 +55,13 @@ pub view Verdict(ending: Ending) {
       >
         if session.attempt.is_demonstration() { "Your turn" } else { "Try again" }
       </button>
-      if @has_passed and @is_last {
-        <button class="primary" autofocus on.click={session.show_syllabus()}>
-          "See your report"
+      if @has_passed and session.paper.next() is some(next) {
+        <button class="primary" autofocus on.click={session.begin(next)}>
+          if next is :quiz(_) { "Next quiz" } else { "Next lesson" }
         </button>
       } else if @has_passed {
-        <button class="primary" autofocus on.click={session.begin(session.lesson_index + 1)}>
-          "Next lesson"
+        <button class="primary" autofocus on.click={session.show_syllabus()}>
+          "See your report"
         </button>
       }
     </footer>
@@ -99,9 +98,13 @@ pub view Syllabus() {
     <p>"{session.report.total(lessons.size)} of {3 * lessons.size} stars"</p>
     <ol>
       for index, lesson in lessons key index {
-        is_current = index == session.lesson_index
+        is_current = session.paper == :lesson(index)
         <li>
-          <button class.current={is_current} autofocus={is_current} on.click={session.begin(index)}>
+          <button
+            class.current={is_current}
+            autofocus={is_current}
+            on.click={session.begin(:lesson(index))}
+          >
             <span>"{index + 1}. {lesson.title}"</span>
             <StarRow stars={session.report.stars(index)}/>
           </button>

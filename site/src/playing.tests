@@ -1,9 +1,10 @@
 // Helpers for the page's tests.
 import test_tabs { BrowserTab, TestColor, becomes_true, css, open_tab, wait }
+import ./quizzes/quiz { QuizNumber, quiz }
 
 // Few frames make a test quick, and the game plays the same.
-pub fn open_game() -> BrowserTab {
-  tab = open_tab("/")
+pub fn open_game(address: Str = "/") -> BrowserTab {
+  tab = open_tab(address)
   tab.set_frame_rate(10)
   wait(200ms)
   tab
@@ -39,4 +40,22 @@ pub fn hold_for(tab: BrowserTab, time: Duration) {
 pub fn await_verdict(tab: BrowserTab) -> List<Text> {
   expect becomes_true(40s, () => tab.count(css(".verdict")) == 1)
   tab.texts(css(".verdict :is(h2, p)"))
+}
+
+// Plays a quiz's solution with the space bar, from a fresh start. The charm adds 4 mm in its first
+// 400 ms, and then one every 25 ms.
+pub fn win_quiz(tab: BrowserTab, number: QuizNumber) {
+  tab.set_frame_rate(40)
+  tab.press("r")
+  var now = 0ms, length = 100
+  for cue in quiz(number).solution {
+    at = Duration.from_ms((cue.at * 1000.0).round().to_int_clamped())
+    held = 400ms + 25ms * (cue.length - length - 4)
+    wait(at - now)
+    hold_for(tab, held)
+    (now, length) = (at + held, cue.length)
+  }
+
+  tab.set_frame_rate(10)
+  expect await_verdict(tab)[0] == "Splash!" and tab.count(css(".earned")) == 3
 }

@@ -1,8 +1,11 @@
 // What's being played, and what the player is holding down.
+import router
 import storage
 import ./lessons/attempt { Attempt }
-import ./lessons/marks { Report, mark }
+import ./lessons/marks { Report, Stars, mark }
 import ./lessons/syllabus { lessons }
+import ./paper { Paper }
+import ./quizzes/quiz { read_quiz_number }
 import ./rules/cupboard { Ending }
 import ./sound
 
@@ -15,26 +18,34 @@ pub type Card = verdict(Ending) | syllabus
 live saved = storage.slot("report", Report {})
 pub live report = @saved.value
 
-pub var lesson_index = @report.first_unfinished(lessons.size) else 0
-pub var attempt = Attempt(lessons[@lesson_index])
+// The quizzes have a report of their own, in which quiz 1 has position 0.
+live saved_quizzes = storage.slot("quizzes", Report {})
+pub live quiz_report = @saved_quizzes.value
+
+pub var paper: Paper = match read_quiz_number(router.query("quiz") else "") {
+  some(number) => :quiz(number)
+  none => :lesson(@report.first_unfinished(lessons.size) else 0)
+}
+
+pub live lesson = @paper.contents()
+pub var attempt = Attempt(@lesson)
 pub var card: Card? = none
 pub var is_paused = false
 var holds = Set<Hold>()
 
-pub live lesson = lessons[@lesson_index]
 pub live is_held = not @holds.is_empty()
 live ending = @attempt.game.ending()
 
-pub fn begin(index: Int) {
-  @lesson_index = index
-  @attempt = Attempt(lessons[index])
+pub fn begin(chosen: Paper) {
+  @paper = chosen
+  @attempt = Attempt(@lesson)
   @card = none
   @is_paused = false
   @holds.clear()
   Window.focus("charm")
 }
 
-pub fn restart() { begin(@lesson_index) }
+pub fn restart() { begin(@paper) }
 
 pub fn demonstrate() {
   restart()
@@ -86,14 +97,30 @@ fn advance(seconds: F64) {
 task conclude {
   run while @ending is not none
 
-  (index, stars) = (@lesson_index, mark(@attempt.game, @lesson.par).stars())
-  if stars > 0 and not @attempt.is_demonstration() { @saved.change(it => it.record(index, stars)) }
+  stars = mark(@attempt.game, @lesson.par).stars()
+  if stars > 0 and not @attempt.is_demonstration() { record(stars) }
   await sleep(1200ms)
   await until @card is none
   if @ending is some(ending) {
     @card = :verdict(ending)
     @holds.clear()
     if stars > 0 { sound.play_fanfare(stars) }
+  }
+}
+
+fn record(stars: Stars) {
+  match @paper {
+    :lesson(index) => @saved.change(it => it.record(index, stars))
+    :quiz(number) => @saved_quizzes.change(it => it.record(number - 1, stars))
+  }
+}
+
+task keep_address {
+  restart on @paper
+
+  match @paper {
+    :quiz(number) => router.replace("/?quiz={number}")
+    :lesson(_) => if router.query("quiz") is not none { router.replace("/") }
   }
 }
 

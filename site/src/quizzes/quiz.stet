@@ -16,3 +16,8 @@ pub fn quiz(number: QuizNumber) -> Lesson {
 
   chosen.quiz
 }
+
+// Reads what was typed, or what's in the address.
+pub fn read_quiz_number(text: Str) -> QuizNumber? {
+  QuizNumber.of(try text.trim().parse_digits(10))
+}

@@ -65,3 +65,14 @@ test "no single hold from the very start earns three stars" {
     expect mark(played(it, [Cue { at: 0.0, length }], 68), it.par).stars() < 3
   }
 }
+
+test read_quiz_number {
+  "1"     => 1
+  "999"   => 999
+  " 037 " => 37
+}
+
+test "anything but a whole number from 1 to 999 isn't a quiz" {
+  text = each("0", "1000", "-3", "2.5", "", " ", "3 7", "1e2", "37x", "18446744073709551653")
+  expect read_quiz_number(text) is none
+}

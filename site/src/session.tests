@@ -1,0 +1,43 @@
+import test_tabs { BrowserTab, css, wait }
+import ./lessons/labels { labels_of }
+import ./playing { choose, open_game, win_quiz }
+import ./quizzes/quiz { quiz }
+import ./rules/measures { short_length_text }
+
+with test_tabs
+
+fn title(tab: BrowserTab) -> Text { tab.texts(css(".blackboard h2"))[0] }
+
+// The page makes its quiz in JavaScript, and this test makes it natively.
+test "an address opens its quiz, Restart keeps it, and choosing a lesson takes it off" {
+  number = each(1, 37, 999)
+  (tab, expected) = (open_game(address: "/?quiz={number}"), quiz(number))
+  for _ in 0..2 {
+    expect title(tab) == "Pop Quiz {number}" and tab.address().ends_with("/?quiz={number}")
+    expect tab.texts(css(".blackboard p")) == [
+      expected.brief,
+      "For ★★★, splash down at {short_length_text(expected.par)} or less with no jar broken.",
+    ]
+    expect tab.texts(css(".stage li"))
+      == labels_of(expected.start).map(it => "{it.subject}: {it.text}")
+    wait(1s)
+    tab.click("Restart")
+  }
+
+  choose(tab, "A Weak Spot")
+  expect title(tab) == "1. A Weak Spot" and tab.address() == "/"
+}
+
+test "a bad quiz in the address opens the first lesson" {
+  tab = open_game(address: "/?quiz={each("0", "1000", "newt", "")}")
+  expect title(tab) == "1. A Weak Spot"
+}
+
+test "a pass in the last quiz is saved apart from the lessons, and offers the report" {
+  set_time_limit(240s)
+  tab = open_game(address: "/?quiz=999")
+  win_quiz(tab, 999)
+  expect tab.texts(css(".verdict button")) == ["Try again", "See your report"]
+  expect tab.stored(:local, "quizzes") == `{"best":[[998,3]]}`
+  expect tab.stored(:local, "report") is none
+}
