@@ -138,6 +138,14 @@ dialog footer { justify-content: center }
 .syllabus .current { box-shadow: inset 0 0 0 2px var(--gold) }
 .stars { color: var(--gold); font-size: 1.3rem; letter-spacing: 0.1em }
 
+.quizzes { margin-top: 1rem; padding-top: 0.5rem; border-top: 1px solid #4a4f80 }
+.quizzes .row { justify-content: center }
+.quizzes > .row { margin-top: 0.6rem }
+.quizzes form { margin: 0 }
+.quizzes input { width: 5.5rem; font-size: 1rem; text-align: center }
+.quizzes .refusal { min-height: 1.5em; color: #f3a59c; font-size: 0.9rem }
+.syllabus footer { margin-top: 0.3rem }
+
 @container (max-width: 15rem) {
   .gauges dd { font-size: 1.2rem }
   .cube-law { flex-direction: column; gap: 0.3rem; text-align: center }

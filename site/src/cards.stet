@@ -1,8 +1,9 @@
-// The two dialogs: the verdict on a game, and the list of lessons.
+// The two dialogs: the verdict on a game, and the report, which lists the lessons.
 import icons { Icon }
 import widgets/dialog
 import ./lessons/marks { Stars, mark }
 import ./lessons/syllabus { lessons }
+import ./quiz_picker { QuizPicker }
 import ./rules/cupboard { Cupboard, Ending }
 import ./rules/measures { length_text, short_length_text, weight_text }
 import ./session
@@ -111,6 +112,7 @@ pub view Syllabus() {
         </li>
       }
     </ol>
+    <QuizPicker/>
     <footer><button on.click={session.close_card()}>"Back to the newt"</button></footer>
   </dialog.Dialog>
 }

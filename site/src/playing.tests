@@ -10,6 +10,8 @@ pub fn open_game(address: Str = "/") -> BrowserTab {
   tab
 }
 
+pub fn title(tab: BrowserTab) -> Text { tab.texts(css(".blackboard h2"))[0] }
+
 pub fn length_shown(tab: BrowserTab) -> Text { tab.texts(css(".gauges .length dd"))[0] }
 
 pub fn is_growing(tab: BrowserTab) -> Bool {
@@ -29,6 +31,12 @@ pub fn color_at(tab: BrowserTab, x: F64, y: F64) -> TestColor {
 pub fn choose(tab: BrowserTab, title: Str) {
   tab.click("Lessons")
   tab.click(css(".syllabus button", showing: title))
+}
+
+pub fn choose_quiz(tab: BrowserTab, number: QuizNumber) {
+  tab.press("l")
+  tab.type("Quiz number", "{number}")
+  tab.press("enter")
 }
 
 pub fn hold_for(tab: BrowserTab, time: Duration) {

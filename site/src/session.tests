@@ -1,12 +1,10 @@
-import test_tabs { BrowserTab, css, wait }
+import test_tabs { css, wait }
 import ./lessons/labels { labels_of }
-import ./playing { choose, open_game, win_quiz }
+import ./playing { choose, open_game, title, win_quiz }
 import ./quizzes/quiz { quiz }
 import ./rules/measures { short_length_text }
 
 with test_tabs
-
-fn title(tab: BrowserTab) -> Text { tab.texts(css(".blackboard h2"))[0] }
 
 // The page makes its quiz in JavaScript, and this test makes it natively.
 test "an address opens its quiz, Restart keeps it, and choosing a lesson takes it off" {

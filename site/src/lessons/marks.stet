@@ -33,7 +33,8 @@ pub fn Marks.stars(self) -> Stars {
   [@is_home, @has_spared_jars, @is_within_par].count(is_earned => is_earned)
 }
 
-// The most stars that one game has earned in each lesson, by the lesson's position.
+// The most stars that one game has earned in each lesson, by the lesson's position. The quizzes
+// have one of these too.
 pub data Report { best: Map<Int, Stars> = Map() }
 pub Report is Json
 
@@ -50,7 +51,15 @@ pub fn Report.total(self, lesson_count: Size) -> Int {
   List.filled_by(lesson_count, lesson => Int(@stars(lesson))).sum()
 }
 
+// One star is a pass.
+pub fn Report.passed(self, lesson_count: Size) -> Int {
+  List.filled_by(lesson_count, lesson => @stars(lesson)).count(stars => stars > 0)
+}
+
 pub fn Report.first_unfinished(self, lesson_count: Size) -> Int? {
+  claim if result is some(it) { 0 <= it < lesson_count and @stars(it) == 0 }
+  claim every earlier in 0..(result else lesson_count) { @stars(earlier) > 0 }
+
   for lesson in 0..lesson_count {
     if @stars(lesson) == 0 { return lesson }
   }

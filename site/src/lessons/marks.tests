@@ -28,6 +28,8 @@ test "the report keeps the best game, and knows where to carry on" {
   report.record(0, 1)
   report.record(2, 2)
   expect report.total(3) == 5 and report.first_unfinished(3) == 1
+  expect report.passed(3) == 2
   report.record(1, 1)
+  expect report.passed(3) == 3
   expect report.first_unfinished(3) is none
 }

@@ -1,0 +1,45 @@
+// The part of the report that's about the quizzes.
+import ./quizzes/quiz { quiz_count, read_quiz_number }
+import ./session
+
+pub view QuizPicker() {
+  var typed = ""
+  var is_refused = false
+  live report = session.quiz_report
+  live lowest = (@report.first_unfinished(quiz_count) else 0) + 1
+
+  fn open_typed() {
+    match read_quiz_number(@typed) {
+      some(number) => session.begin(:quiz(number))
+      none => @is_refused = true
+    }
+  }
+
+  <section class="quizzes" aria-label="Pop quizzes">
+    <p>"Quizzes passed: {@report.passed(quiz_count)}. Quiz stars: {@report.total(quiz_count)}."</p>
+    <div class="row">
+      <button
+        class="primary"
+        autofocus={session.paper is :quiz(_)}
+        on.click={session.begin(:quiz(@lowest))}
+      >
+        "Pop Quiz {@lowest}"
+      </button>
+      <form class="row" on.submit={open_typed()}>
+        <input
+          inputmode="numeric"
+          autocomplete="off"
+          aria-label="Quiz number"
+          aria-invalid={@is_refused}
+          placeholder="1 to {quiz_count}"
+          value={edit @typed}
+          on.input={@is_refused = false}
+        />
+        <button>"Go"</button>
+      </form>
+    </div>
+    <p class="refusal" role="alert">
+      if @is_refused { "Choose a quiz from 1 to {quiz_count}." }
+    </p>
+  </section>
+}
