@@ -1,6 +1,9 @@
 import test_tabs { BrowserTab, TestColor, css, wait }
 import ./lessons/syllabus { lessons }
-import ./playing { await_verdict, choose, color_at, hold_for, length_shown, open_game }
+import ./playing {
+  await_verdict, choose, choose_quiz, color_at, hold_for, length_shown, open_game, title,
+}
+import ./quizzes/quiz { quiz }
 import ./rules/body { Tank }
 
 with test_tabs
@@ -220,6 +223,34 @@ test "on a small phone, the weights of a cushion, a jar and an iron can be read"
   choose(tab, "The Final Exam")
   wait(100ms)
   expect width_of_weight_plate(tab, 300.0, 600.0) >= 23
+}
+
+// Quiz 21 has all six kinds of step, and so the longest brief.
+test "a small phone shows all of a quiz at once, and the report's button and box can be reached" {
+  set_time_limit(240s)
+  (width, height) = each((375, 553), (667, 375))
+  tab = open_game()
+  tab.resize(width, height, pixel_ratio: 2.0)
+  for number in [1, 21, 999] {
+    choose_quiz(tab, number)
+    wait(100ms)
+    start = quiz(number).start
+    expect title(tab) == "Pop Quiz {number}" and not tab.overflows_horizontally(css("html"))
+    expect shows_everything(tab, width, height) and width_of_tank_writing(tab, start.tank) >= 40
+    for thing in start.things.filter(it => it.lane == :middle) {
+      expect width_of_weight_plate(tab, thing.body.x, thing.body.y) >= 23
+    }
+  }
+
+  tab.click("Lessons")
+  for it in tab.bounding_boxes(css(".quizzes :is(button, input)")) {
+    expect it.x >= 0.0 and it.x + it.width <= F64(width)
+    expect it.y >= 0.0 and it.y + it.height <= F64(height)
+  }
+
+  tab.type("Quiz number", "37")
+  tab.click("Go")
+  expect title(tab) == "Pop Quiz 37"
 }
 
 test "on a small phone, no banner covers the cupboard's labels" {

@@ -1,6 +1,7 @@
 import ../lessons/labels { labels_of }
 import ../lessons/lesson { calls_for_charm }
 import ../lessons/syllabus { lessons }
+import ../quizzes/quiz { quiz }
 import ./camera { Camera }
 
 // A letter is `breadth` times as wide as its font is high. In Arial, that's about 0.46.
@@ -16,6 +17,11 @@ fn are_apart(one: Plate, other: Plate) -> Bool {
     or max(one.top(), other.top()) >= min(one.top() + one.height(), other.top() + other.height())
 }
 
+fn is_in_view(plate: Plate) -> Bool {
+  (plate.left() > -45.001 and plate.left() + plate.width < 845.001)
+    and (plate.top() > -135.001 and plate.top() + plate.height() < 1175.001)
+}
+
 test "on a phone, the labels and his tag are 9 px, whole and apart, all through each solution" {
   set_time_limit(120s)
   lesson = lessons[each(0..lessons.size)]
@@ -26,9 +32,7 @@ test "on a phone, the labels and his tag are 9 px, whole and apart, all through 
       view = Camera.fitting(375.0, F64(height))
       plates = plates_of(game, view.least_font(1.0), breadth)
       for index, plate in plates {
-        expect plate.font * view.scale >= 9.0
-        expect plate.left() > -45.001 and plate.left() + plate.width < 845.001
-        expect plate.top() > -135.001 and plate.top() + plate.height() < 1175.001
+        expect plate.font * view.scale >= 9.0 and is_in_view(plate)
 
         // Once he's below the top, his tag passes in front of labels, as it does on a desktop.
         if index == plates.size - 1 and game.walker.body.y > 0.0 { continue }
@@ -37,6 +41,25 @@ test "on a phone, the labels and his tag are 9 px, whole and apart, all through 
     }
 
     for _ in 0..60 { game.tick(calls_for_charm(lesson.solution, game)) }
+  }
+}
+
+test "as any quiz starts on a phone, its labels, weights and tag are 9 px, whole and apart" {
+  set_time_limit(600s)
+  for number in 1..=999 {
+    game = quiz(number).start
+    plate_count = labels_of(game).size + game.things.count(thing => thing.lane == :middle) + 1
+    for height in 270..=400 by 10 {
+      view = Camera.fitting(375.0, F64(height))
+      for breadth in [0.42, 0.46, 0.5, 0.56] {
+        plates = plates_of(game, view.least_font(1.0), breadth)
+        expect plates.size == plate_count
+        for index, plate in plates {
+          expect plate.font * view.scale >= 9.0 and is_in_view(plate)
+          expect (number, plates[..index].all(other => are_apart(plate, other))) == (number, true)
+        }
+      }
+    }
   }
 }
 
