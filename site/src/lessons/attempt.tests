@@ -1,3 +1,4 @@
+import ../quizzes/quiz { QuizNumber, quiz }
 import ../rules/fittings { Fittings }
 import ../rules/measures { Length }
 import ./marks { mark }
@@ -236,7 +237,25 @@ test "in any game of the lessons, he's called stuck from his third turn, just wh
   presses: Presses,
 ) {
   set_time_limit(240s)
-  var attempt = Attempt { game: astray(lessons[index], followed, presses) }, turns = 0
+  expect_stuck_just_when_stranded(astray(lessons[index], followed, presses))
+}
+
+// A quiz takes longer than a lesson.
+type QuizSeconds = Int where 0 <= it <= 30
+
+test "in any game of a quiz, he's called stuck from his third turn, just when he's stranded" (
+  number: QuizNumber,
+  followed: QuizSeconds,
+  presses: Presses,
+) {
+  set_time_limit(240s)
+  game = astray(quiz(number), followed, presses)
+  expect_stuck_just_when_stranded(game)
+  _ = is_called_stuck_and_lost(game, 3600)
+}
+
+fn expect_stuck_just_when_stranded(game: Cupboard) {
+  var attempt = Attempt { game }, turns = 0
   var is_due = false
   while turns < 4 and attempt.game.ending() is none {
     has_turned = attempt.tick(false).any(event => event is :turned(_))
@@ -256,9 +275,30 @@ test "no game of the lessons ends in a splash once he's been called stuck" (
   waited: u8,
 ) {
   set_time_limit(240s)
-  var attempt = Attempt { game: astray(lessons[index], followed, presses) }
-  pass_ticks(edit attempt, 3000 + Int(waited) * 5, false)
-  if attempt.remark != stuck { return }
+  _ = is_called_stuck_and_lost(astray(lessons[index], followed, presses), 3000 + Int(waited) * 5)
+}
+
+test "no quiz ends in a splash once he's been called stuck, after a hold that was 2 cm too long" {
+  set_time_limit(600s)
+  first = 1 + 333 * each(0..3)
+  var called = 0
+  for number in first..first + 333 {
+    it = quiz(number)
+    cue = it.solution[number % it.solution.size]
+    var game = copy it.start
+    while game.newt.length < cue.length { game.tick(calls_for_charm(it.solution, game)) }
+    for _ in 0..60 { game.tick(true) }
+    called += Int(is_called_stuck_and_lost(game, 3600))
+  }
+
+  expect called >= 30
+}
+
+// Leaves him for some ticks. If he's called stuck by then, this expects that no splash can follow.
+fn is_called_stuck_and_lost(game: Cupboard, ticks: Int) -> Bool {
+  var attempt = Attempt { game }
+  pass_ticks(edit attempt, ticks, false)
+  if attempt.remark != stuck { return false }
 
   // One hold goes on to the tank's limit, and at each centimeter a copy of the game lets go.
   var held = copy attempt.game
@@ -269,4 +309,6 @@ test "no game of the lessons ends in a splash once he's been called stuck" (
     for _ in 0..2400 { released.tick(false) }
     expect released.ending() != :splash
   }
+
+  true
 }
