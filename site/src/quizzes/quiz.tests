@@ -1,4 +1,7 @@
+import codec
+import sha256 { Sha256 }
 import ../lessons/attempt { Attempt }
+import ../lessons/labels { labels_of }
 import ../lessons/lesson { Cue }
 import ../lessons/marks { mark }
 import ./review { review }
@@ -6,6 +9,28 @@ import ./standards { fault_in, grade_of, played }
 import ./step { Step }
 
 expect seeds.size == quiz_count
+
+// Drafts are laid out by playing, so even a change to the rules can move their boards.
+test "each number gives the cupboard that it always has" {
+  set_time_limit(240s)
+  var hash = Sha256()
+  for number in 1..=999 {
+    it = quiz(number)
+    hash.add("{it.par} {it.start.walker.body.x} {it.start.walker.facing.name};")
+    for label in labels_of(it.start) { hash.add("{label.text} {label.x} {label.y};") }
+    for shelf in it.start.shelves {
+      hash.add("{shelf.left} {shelf.right} {shelf.y} {shelf.pivot?.x else 0.0};")
+    }
+
+    for thing in it.start.things {
+      hash.add(
+        "{thing.kind.name} {thing.grams} {thing.body.x} {thing.body.y} {thing.lane == :back};"
+      )
+    }
+  }
+
+  expect codec.hex(hash.digest()[..8]) == "7912adbec5ff9d4c"
+}
 
 test "every quiz is tidy, fair and hard enough for its number" {
   set_time_limit(600s)
@@ -58,6 +83,7 @@ test "the quizzes get harder after 5 and 20, and aren't won by doing nothing or 
   expect held.game.ending() is some(:wedged | :missed)
 }
 
+// slow/one_hold.stet tries all of the quizzes.
 test "no single hold from the very start earns three stars" {
   set_time_limit(240s)
   it = quiz(each(6, 21, 999))
