@@ -6,7 +6,7 @@ import ../rules/measures { weight_text }
 import ../rules/space { cupboard_width }
 import ../rules/thing { Thing }
 import ./camera
-import ./props { base_of, painted_font }
+import ./prop_layout { base_of, painted_font }
 
 // These are the usual sizes. Like all of them here, they're in the room's millimeters.
 const label_font = 23.0
@@ -63,6 +63,12 @@ pub fn weight_plates(
   least_font: F64,
   measure: fn(Str, F64) -> F64,
 ) -> List<WeightPlate> {
+  claim every thing in game.things {
+    if thing.lane == :middle and not thing.is_broken and thing.body.place is :shelf(_) {
+      painted_font(thing.kind) >= least_font or any it in result { identical(it.thing, thing) }
+    }
+  }
+
   var weights = List<WeightPlate>(), taken: List<Plate> = copy placed
   for thing in game.things {
     could_bump =

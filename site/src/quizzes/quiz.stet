@@ -21,3 +21,11 @@ pub fn quiz(number: QuizNumber) -> Lesson {
 pub fn read_quiz_number(text: Str) -> QuizNumber? {
   QuizNumber.of(try text.trim().parse_digits(10))
 }
+
+pub proof fn every_number_reads_back(number: Int) {
+  claim if 1 <= number <= 999 {
+    read_quiz_number("{number}") is some(it) and it == number
+  } else {
+    read_quiz_number("{number}") is none
+  }
+}
