@@ -113,3 +113,24 @@ test "a weight that's painted large enough has no plate" {
   expect enlarged(8, 15.0).is_empty() and enlarged(11, 19.0).is_empty()
   expect enlarged(8, 16.0) == [(350, 570.0, -17.0, 16.0)]
 }
+
+test "on a small phone, each quiz's labels and weights stay apart all through its solution" {
+  set_time_limit(600s)
+  var crowded = Set<Int>()
+  for number in 1..=999 {
+    it = quiz(number)
+    var game = copy it.start
+    while game.ending() is none {
+      for font in [32.0, 41.0] {
+        plates = plates_of(game, font, 0.46)
+        for index, plate in plates[..plates.size - 1] {
+          if not plates[..index].all(other => are_apart(plate, other)) { crowded.add(number) }
+        }
+      }
+
+      for _ in 0..60 { game.tick(calls_for_charm(it.solution, game)) }
+    }
+  }
+
+  expect crowded == Set<Int>()
+}
