@@ -20,19 +20,27 @@ pub type Attempt {
   is_stuck: Bool = false,
   spare_seconds: F64 = 0.0,
   unspent_taps: Size = 0,
+  start: Cupboard,
+
+  // The game as it was at each of his landings on a shelf, with the latest last.
+  landings: List<Cupboard> = [],
+
+  // Whether he has gone back, and no tick has passed since.
+  has_just_gone_back: Bool = false,
 }
 
 pub fn Attempt.new(lesson: Lesson) -> Attempt {
   claim identical(result.game, lesson.start)
   claim result.script.is_empty() and result.unspent_taps == 0
 
-  Attempt { game: lesson.start }
+  Attempt { game: lesson.start, start: lesson.start }
 }
 
 // An attempt that plays the lesson's solution by itself.
 pub fn Attempt.demonstration(lesson: Lesson) -> Attempt {
   Attempt {
     game: lesson.start,
+    start: lesson.start,
     script: lesson.solution,
     remark: "Watch when the charm starts and stops.",
   }
@@ -46,6 +54,27 @@ pub fn Attempt.tap(edit self) {
   claim @unspent_taps == old @unspent_taps + 1
 
   @unspent_taps += 1
+}
+
+pub fn Attempt.can_go_back(self) -> Bool {
+  not @is_demonstration() and @game.walker.body.place != :water
+}
+
+// Returns him to his last landing, or to the one before it if he has only just gone back.
+pub fn Attempt.go_back(edit self) {
+  require @can_go_back()
+
+  if @has_just_gone_back { _ = @landings.pop() }
+  @game.rewind(@landings.last() else @start)
+
+  // His turns, any waiting taps and the effects belong to the play that was undone.
+  self = Attempt {
+    game: @game,
+    remark: "Back he goes. Resume when you're ready.",
+    start: @start,
+    landings: @landings,
+    has_just_gone_back: true,
+  }
 }
 
 // Returns what happened in that time.
@@ -99,6 +128,11 @@ fn Attempt.tick(edit self, is_charmed: Bool) -> List<Event> {
 
   before = copy @game
   @game.tick(is_charmed)
+  @has_just_gone_back = false
+  if before.walker.body.place == :air and @game.walker.body.place is :shelf(_) {
+    @landings.push(@game)
+  }
+
   if is_charmed or @game.walker.body.place == :air {
     @idle_turns = 0
     @is_stuck = false

@@ -1,6 +1,8 @@
 import ../quizzes/quiz { QuizNumber, quiz }
 import ../rules/fittings { Fittings }
 import ../rules/measures { Length }
+import ../rules/thing { Tally }
+import ./labels { labels_of }
 import ./marks { mark }
 import ./syllabus { lessons }
 
@@ -150,7 +152,8 @@ test "a fall starts the count of his turns afresh" {
   var room = Fittings()
   room.oak(0, 400.0, 800.0)
   room.oak(1, 0.0, 800.0)
-  var attempt = Attempt { game: room.finish(600.0, :right, lessons[0].start.tank) }, turns = 0
+  start = room.finish(600.0, :right, lessons[0].start.tank)
+  var attempt = Attempt { game: start, start }, turns = 0
   while turns < 4 {
     expect attempt.remark != stuck
     turns += attempt.tick(false).count(event => event is :turned(_))
@@ -255,7 +258,7 @@ test "in any game of a quiz, he's called stuck from his third turn, just when he
 }
 
 fn expect_stuck_just_when_stranded(game: Cupboard) {
-  var attempt = Attempt { game }, turns = 0
+  var attempt = Attempt { game, start: game }, turns = 0
   var is_due = false
   while turns < 4 and attempt.game.ending() is none {
     has_turned = attempt.tick(false).any(event => event is :turned(_))
@@ -296,7 +299,7 @@ test "no quiz ends in a splash once he's been called stuck, after a hold that wa
 
 // Leaves him for some ticks. If he's called stuck by then, this expects that no splash can follow.
 fn is_called_stuck_and_lost(game: Cupboard, ticks: Int) -> Bool {
-  var attempt = Attempt { game }
+  var attempt = Attempt { game, start: game }
   pass_ticks(edit attempt, ticks, false)
   if attempt.remark != stuck { return false }
 
@@ -311,4 +314,123 @@ fn is_called_stuck_and_lost(game: Cupboard, ticks: Int) -> Bool {
   }
 
   true
+}
+
+const back = "Back he goes. Resume when you're ready."
+
+// Grows him to `length` from `at` seconds on, and stops when the game is `seconds` old.
+fn grown(lesson: Int, at: F64, length: Length, seconds: F64) -> Attempt {
+  var attempt = Attempt(lessons[lesson])
+  while F64(attempt.game.ticks) * tick_seconds < seconds {
+    _ = attempt.tick(calls_for_charm([Cue { at, length }], attempt.game))
+  }
+
+  attempt
+}
+
+// Leaves him alone, and returns how many seconds passed, to a tenth.
+fn seconds_until(edit attempt: Attempt, is_done: fn(Attempt) -> Bool) -> Text {
+  var ticks = 0
+  while not is_done(attempt) and ticks < 7200 {
+    _ = attempt.tick(false)
+    ticks += 1
+  }
+
+  (F64(ticks) * tick_seconds).to_fixed(1)
+}
+
+// Whether he's on this row, counting the top as 1, and within 5 mm of x.
+fn is_at(attempt: Attempt, row: Int, x: F64) -> Bool {
+  body = attempt.game.walker.body
+  body.place is :shelf(_) and body.y == 200.0 * F64(row - 1) and body.x.is_near(x, 5.0)
+}
+
+test "in A Long Stride, Back from the floor lets him try the gap again, as often as he likes" {
+  var attempt = grown(5, 0.8, 130, 10.0)
+  for _ in 0..3 {
+    expect attempt.game.ending() == :missed
+    attempt.go_back()
+    expect is_at(attempt, 2, 190.0) and attempt.game.walker.facing == :left
+    expect attempt.game.shelves[0].is_broken and attempt.remark == back
+    expect seconds_until(edit attempt, it => it.game.walker.body.place == :floor) == "4.0"
+  }
+
+  attempt.go_back()
+  pass_ticks(edit attempt, 84, false)
+  while attempt.game.newt.length < 184 { _ = attempt.tick(true) }
+  pass_ticks(edit attempt, 1200, false)
+  expect mark(attempt.game, lessons[5].par).stars() == 3 and not attempt.can_go_back()
+}
+
+test "in A Weak Spot, a second Back goes to the landing before" {
+  var attempt = grown(0, 1.0, 147, 6.0)
+  attempt.go_back()
+  expect is_at(attempt, 3, 660.0)
+  attempt.go_back()
+  expect is_at(attempt, 2, 415.0)
+  expect seconds_until(edit attempt, it => it.game.ending() is not none) == "5.3"
+  expect mark(attempt.game, lessons[0].par).stars() == 3
+}
+
+test "in Avalanche, Back restores the boards with their loads, and they crack again" {
+  var attempt = grown(9, 0.3, 185, 5.4)
+  expect attempt.game.walker.body.place == :air and not attempt.recent.is_empty()
+  for _ in 0..3 { attempt.go_back() }
+  expect attempt.game.walker.body.y == 200.0 and attempt.recent.is_empty()
+  expect labels_of(attempt.game).map(it => it.text)[..3]
+    == ["1,534 of 1,200 g", "600 of 2,100 g", "0 of 1,900 g"]
+  expect attempt.advance(10.0, false).count(event => event is :cracked(_, _)) == 3
+  expect mark(attempt.game, lessons[9].par).stars() == 3
+}
+
+test "in Tipping Point, Back starts the count of his turns afresh" {
+  var attempt = grown(3, 0.0, 230, 19.0)
+  expect attempt.remark == stuck
+  attempt.go_back()
+  expect attempt.remark == back and attempt.game.walker.body.y == 600.0
+  expect seconds_until(edit attempt, it => it.remark == stuck) == "10.2"
+}
+
+test "walking from board to board isn't a landing, so Back goes to where he started" {
+  var attempt = grown(0, 0.0, 100, 5.0)
+  for _ in 0..2 {
+    attempt.go_back()
+    expect attempt.game == lessons[0].start
+  }
+}
+
+test "a first Back in the very tick of a landing stays at that landing" {
+  var attempt = grown(0, 1.0, 147, 2.6)
+  _ = seconds_until(edit attempt, it => it.game.walker.body.y == 200.0)
+  attempt.go_back()
+  expect is_at(attempt, 2, 415.0)
+}
+
+test "a newt who has grown since he landed keeps his length, even if it wedged him" {
+  var attempt = Attempt(lessons[0])
+  _ = attempt.advance(20.0, true)
+  length = copy attempt.game.newt.length
+  expect attempt.game.ending() == :wedged
+  for _ in 0..5 {
+    attempt.go_back()
+    expect attempt.game.newt.length == length and not attempt.game.newt.is_growing()
+  }
+
+  expect attempt.game.walker == lessons[0].start.walker
+}
+
+test "a jar that has broken since the landing is whole again, and is counted once" {
+  var attempt = Attempt(lessons[6])
+  _ = attempt.advance(30.0, true)
+  expect attempt.game.jars() == Tally { whole: 5, broken: 3 }
+  for _ in 0..5 { attempt.go_back() }
+  expect attempt.game.jars() == Tally { whole: 8, broken: 0 }
+}
+
+test "Back drops a tap that hadn't been spent" {
+  var attempt = Attempt(lessons[0])
+  attempt.tap()
+  attempt.go_back()
+  _ = attempt.advance(1.0, false)
+  expect attempt.game.newt.length == 100
 }

@@ -1,5 +1,5 @@
-// The whole game. Its fields are read-only outside this file, so `tick` is the only way that it
-// changes, and the claims there cover every game that can be played.
+// The whole game. Its fields are read-only outside this file, so it changes only by `tick` and
+// `rewind`, and the claims there cover every game that can be played.
 import ./body { Body, Tank, has_lost_its_shelf }
 import ./measures { Specks, specks }
 import ./newt { Newt }
@@ -113,6 +113,11 @@ spec fn may_become(before: Thing, after: Thing) -> Bool {
 
 spec fn is_cushion_under(thing: Thing, jar: Body) -> Bool {
   thing.kind == :cushion and thing.body.place == jar.place and thing.body.x.is_near(jar.x, 85.0)
+}
+
+// Puts everything back as it was in an earlier state of this game, except that he never shrinks.
+pub fn Cupboard.rewind(edit self, earlier: Cupboard) {
+  self = Cupboard { ..earlier, newt: Newt(length: @newt.length) }
 }
 
 fn Cupboard.strain_shelves(edit self) {
