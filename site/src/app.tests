@@ -1,14 +1,12 @@
 import test_tabs { BrowserTab, TestColor, css, wait }
 import ./lessons/syllabus { lessons }
 import ./playing {
-  await_verdict, choose, choose_quiz, color_at, hold_for, length_shown, open_game, title,
+  await_verdict, choose, choose_quiz, color_at, hold_for, is_orange, length_shown, open_game, title,
 }
 import ./quizzes/quiz { quiz }
 import ./rules/body { Tank }
 
 with test_tabs
-
-fn is_orange(color: TestColor) -> Bool { color.r > 180 and color.b < 110 and color.a == 255 }
 
 // Whether a short line across this point is opaque, and has both light and dark in it.
 fn has_writing_at(tab: BrowserTab, x: F64, y: F64) -> Bool {
@@ -177,7 +175,7 @@ test "a small phone shows all of each lesson at once, with labels that can be re
   for lesson in lessons {
     choose(tab, lesson.title)
     wait(100ms)
-    expect tab.count(css(".toolbar button")) == 5 and not tab.overflows_horizontally(css("html"))
+    expect tab.count(css(".toolbar button")) == 6 and not tab.overflows_horizontally(css("html"))
     expect (lesson.title, shows_everything(tab, width, height)) == (lesson.title, true)
     expect width_of_tank_writing(tab, lesson.start.tank) >= 40
   }

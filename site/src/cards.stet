@@ -48,6 +48,7 @@ pub view Verdict(ending: Ending) {
     <footer>
       if ending != :splash {
         <button on.click={session.demonstrate()}>"Show me how"</button>
+        <button on.click={session.go_back()}>"Back"</button>
       }
       <button
         class.primary={not @has_passed}

@@ -28,6 +28,8 @@ pub fn color_at(tab: BrowserTab, x: F64, y: F64) -> TestColor {
   tab.color_at(css("#scene"), 640.0 + (x - 400.0) * scale, (y + 135.0) * scale)
 }
 
+pub fn is_orange(color: TestColor) -> Bool { color.r > 180 and color.b < 110 and color.a == 255 }
+
 pub fn choose(tab: BrowserTab, title: Str) {
   tab.click("Lessons")
   tab.click(css(".syllabus button", showing: title))

@@ -87,7 +87,7 @@ test "the box refuses anything but a quiz's number, and typing there leaves the 
   tab = open_game()
   hold_for(tab, 800ms)
   tab.click("Lessons")
-  for text in ["0", "1000", "-3", "2.5", "", "rsp m"] {
+  for text in ["0", "1000", "-3", "2.5", "", "rbsp m"] {
     tab.type("Quiz number", "")
     for letter in text.chars {
       tab.press_in("Quiz number", if letter == ' ' { "space" } else { "{letter}" })
@@ -100,6 +100,7 @@ test "the box refuses anything but a quiz's number, and typing there leaves the 
 
   tab.click("Back to the newt")
   expect not is_growing(tab) and length_shown(tab) == "12.0 cm" and title(tab) == "1. A Weak Spot"
-  expect tab.texts(css(".toolbar button")) == ["Restart", "Pause", "Show me", "Lessons", "Mute"]
+  expect tab.texts(css(".toolbar button"))
+    == ["Restart", "Back", "Pause", "Show me", "Lessons", "Mute"]
   expect tab.count(css(".banner")) == 0 and tab.address() == "/"
 }

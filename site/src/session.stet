@@ -52,6 +52,14 @@ pub fn demonstrate() {
   @attempt = Attempt.demonstration(@lesson)
 }
 
+pub fn go_back() {
+  if not @attempt.can_go_back() { return }
+  @attempt.go_back()
+  @card = none
+  @is_paused = true
+  @holds.clear()
+}
+
 pub fn toggle_pause() { @is_paused = not @is_paused }
 
 pub fn show_syllabus() {

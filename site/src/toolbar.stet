@@ -5,12 +5,13 @@ import widgets/tooltips
 import ./session
 import ./sound
 
-type Action = restart | pause | demonstrate | lessons | mute
+type Action = restart | back | pause | demonstrate | lessons | mute
 
 var listener = shortcuts.Listener()
 
 live commands: List<Command<Action>> = [
   Command { id: Action.restart, label: "Restart", keys: "r" },
+  Command { id: Action.back, label: "Back", keys: "b" },
   Command {
     id: Action.pause,
     label: if session.is_paused { "Resume" } else { "Pause" },
@@ -29,6 +30,7 @@ fn run(id: Action) {
   sound.wake()
   match id {
     :restart => session.restart()
+    :back => session.go_back()
     :pause => session.toggle_pause()
     :demonstrate => session.demonstrate()
     :lessons => session.show_syllabus()
@@ -43,6 +45,7 @@ pub view Toolbar() {
         class="ghost"
         data-tip={command.label}
         data-tip-keys={command.keys.upper_ascii()}
+        disabled={command.id == :back and not session.attempt.can_go_back()}
         on.click={run(command.id)}
       >
         <ActionIcon id={command.id}/>
@@ -56,6 +59,7 @@ pub view Toolbar() {
 view ActionIcon(id: Action) {
   match id {
     :restart => <Icon name={icons.rotate_ccw}/>
+    :back => <Icon name={icons.skip_back}/>
     :pause => <Icon name={if session.is_paused { icons.play } else { icons.pause }}/>
     :demonstrate => <Icon name={icons.lightbulb}/>
     :lessons => <Icon name={icons.book_open}/>

@@ -85,7 +85,8 @@ test "every shortcut works on each card" {
 
   tab.press("m")
   tab.press("p")
-  expect tab.texts(css(".toolbar button")) == ["Restart", "Resume", "Show me", "Lessons", "Unmute"]
+  expect tab.texts(css(".toolbar button"))
+    == ["Restart", "Back", "Resume", "Show me", "Lessons", "Unmute"]
 
   (key, outcome) = each(("r", "10.0 cm"), ("s", "Teacher's turn"), ("l", "Your report"))
   tab.press(key)
