@@ -146,6 +146,11 @@ dialog footer { justify-content: center }
 .quizzes .refusal { min-height: 1.5em; color: #f3a59c; font-size: 0.9rem }
 .syllabus footer { margin-top: 0.3rem }
 
+/* Where the six buttons may not fit in one row, they make two rows of three. */
+@container (max-width: 17rem) {
+  .toolbar button { min-width: 33% }
+}
+
 @container (max-width: 15rem) {
   .gauges dd { font-size: 1.2rem }
   .cube-law { flex-direction: column; gap: 0.3rem; text-align: center }
@@ -153,7 +158,6 @@ dialog footer { justify-content: center }
 
 @container (max-width: 13rem) {
   .charm { padding-inline: 0.3rem; font-size: 0.95rem }
-  .toolbar button { min-width: 33% }
 }
 
 /* With little room, the cupboard matters most, so the panels keep to what's needed for play. */

@@ -251,6 +251,47 @@ test "a small phone shows all of a quiz at once, and the report's button and box
   expect title(tab) == "Pop Quiz 37"
 }
 
+test "on a small phone, each button of a Plop verdict can be pressed, and all shows after Back" {
+  set_time_limit(600s)
+  (width, height) = each((375, 553), (667, 375))
+  is_quiz = each(false, true)
+  tab = open_game(address: if is_quiz { "/?quiz=21" } else { "/" })
+  if not is_quiz { choose(tab, "The Final Exam") }
+  tab.resize(width, height, pixel_ratio: 2.0)
+  wait(2s)
+  hold_for(tab, 8s)
+  expect await_verdict(tab)[0] == "Plop."
+  expect tab.texts(css(".verdict button")) == ["Show me how", "Back", "Try again"]
+
+  // Pointing fails if something else is in the way.
+  for label in tab.texts(css(".verdict button")) {
+    button = css(".verdict button", text: label)
+    it = tab.bounding_box(button)
+    expect it.x >= 0.0 and it.x + it.width <= F64(width)
+    expect it.y >= 0.0 and it.y + it.height <= F64(height)
+    tab.point_at(button, it.width / 2.0, it.height / 2.0)
+  }
+
+  tab.tap(css(".verdict button", text: "Back"))
+  wait(100ms)
+  expect tab.is_visible("Resume") and tab.count(css(".toolbar button")) == 6
+  expect shows_everything(tab, width, height) and not tab.overflows_horizontally(css("html"))
+}
+
+test "the toolbar is one row of six or two of three, even with its longest labels" {
+  set_time_limit(240s)
+  tab = open_game()
+  tab.press("p")
+  tab.press("m")
+  for (width, height) in [
+    (375, 553), (667, 375), (780, 360), (844, 390), (1200, 800), (1280, 800),
+  ] {
+    tab.resize(width, height)
+    tops = tab.bounding_boxes(css(".toolbar button")).map(it => it.y)
+    expect (width, tops[0], tops[3]) == (width, tops[2], tops[5])
+  }
+}
+
 test "on a small phone, no banner covers the cupboard's labels" {
   set_time_limit(120s)
   (width, height) = each((375, 553), (667, 375))
