@@ -434,3 +434,76 @@ test "Back drops a tap that hadn't been spent" {
   _ = attempt.advance(1.0, false)
   expect attempt.game.newt.length == 100
 }
+
+// The waits and holds are in units of 3 ticks, and may be too short for any to pass.
+type Move = wait(u8) | hold(u8) | back
+type Moves = List<Move> where it.size <= 12
+
+// This keeps every tick of a game, and goes back by cutting off the end until it finds a landing.
+type Film { frames: List<Cupboard>, is_wound_back: Bool = false }
+
+fn Film.wind_back(edit self) {
+  if @is_wound_back and @frames.size > 1 { _ = @frames.pop() }
+  while @frames.size > 1 {
+    (previous, last) =
+      (@frames[@frames.size - 2].walker.body, @frames[@frames.size - 1].walker.body)
+    if previous.place == :air and last.place is :shelf(_) { break }
+    _ = @frames.pop()
+  }
+
+  @is_wound_back = true
+}
+
+fn film_tick(edit attempt: Attempt, edit film: Film, is_charmed: Bool) {
+  var plain = copy attempt.game
+  plain.tick(is_charmed)
+  _ = attempt.tick(is_charmed)
+  expect attempt.game == plain
+  film.frames.push(plain)
+  film.is_wound_back = false
+}
+
+fn expect_back_matches_film(lesson: Lesson, followed: Int, moves: Moves) {
+  var attempt = Attempt(lesson), film = Film { frames: [lesson.start] }
+  for _ in 0..followed * 120 {
+    film_tick(edit attempt, edit film, calls_for_charm(lesson.solution, attempt.game))
+  }
+
+  for move in moves {
+    if move is :wait(units) | :hold(units) {
+      for _ in 0..Int(units) * 3 { film_tick(edit attempt, edit film, move is :hold(_)) }
+    } else if attempt.game.walker.body.place == :water {
+      expect not attempt.can_go_back()
+    } else {
+      length = copy attempt.game.newt.length
+      attempt.go_back()
+      film.wind_back()
+      (now, then) = (attempt.game, film.frames[film.frames.size - 1])
+      expect (now.walker, now.shelves, now.things) == (then.walker, then.shelves, then.things)
+      expect now.newt.length == length and attempt.remark == back
+    }
+  }
+
+  // He may now be longer than he could have been in that place, and the game must still end.
+  _ = attempt.advance(40.0, true)
+  jars = attempt.game.jars()
+  expect attempt.game.ending() is not none and jars.whole + jars.broken == lesson.start.jars().whole
+}
+
+test "in any game of the lessons, Back goes where a film of the game would be wound back to" (
+  index: LessonIndex,
+  followed: SecondsFollowed,
+  moves: Moves,
+) {
+  set_time_limit(240s)
+  expect_back_matches_film(lessons[index], followed, moves)
+}
+
+test "in any game of a quiz, Back goes where a film of the game would be wound back to" (
+  number: QuizNumber,
+  followed: QuizSeconds,
+  moves: Moves,
+) {
+  set_time_limit(240s)
+  expect_back_matches_film(quiz(number), followed, moves)
+}
