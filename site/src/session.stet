@@ -53,8 +53,10 @@ pub fn demonstrate() {
 }
 
 pub fn go_back() {
-  if not @attempt.can_go_back() { return }
-  @attempt.go_back()
+  claim never uses Storage
+  claim never uses begin
+
+  if not @attempt.go_back() { return }
   @card = none
   @is_paused = true
   @holds.clear()

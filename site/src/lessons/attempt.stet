@@ -1,5 +1,5 @@
 // One go at one lesson. This turns the page's frames into the game's ticks.
-import ../rules/cupboard { Cupboard }
+import ../rules/cupboard { Cupboard, is_as_it_was, is_same_cupboard }
 import ../rules/dead_end { is_dead_end }
 import ../rules/space { tick_seconds }
 import ./events { Event, events_between }
@@ -28,10 +28,16 @@ pub type Attempt {
   // Whether he has gone back, and no tick has passed since.
   has_just_gone_back: Bool = false,
 }
+  // Back can't take him into another cupboard, or to anywhere but a shelf or his start.
+  claim is_same_cupboard(@game, @start)
+  claim every landing in @landings {
+    is_same_cupboard(landing, @start) and landing.walker.body.place is :shelf(_)
+  }
 
 pub fn Attempt.new(lesson: Lesson) -> Attempt {
   claim identical(result.game, lesson.start)
   claim result.script.is_empty() and result.unspent_taps == 0
+  claim identical(result.start, lesson.start) and result.landings.is_empty()
 
   Attempt { game: lesson.start, start: lesson.start }
 }
@@ -57,13 +63,31 @@ pub fn Attempt.tap(edit self) {
 }
 
 pub fn Attempt.can_go_back(self) -> Bool {
+  claim result == (@script.is_empty() and @game.walker.body.place != :water)
+
   not @is_demonstration() and @game.walker.body.place != :water
 }
 
-// Returns him to his last landing, or to the one before it if he has only just gone back.
-pub fn Attempt.go_back(edit self) {
-  require @can_go_back()
+// Returns him to his last landing, or to the one before it if he has only just gone back. The
+// result is false if he can't go back.
+pub fn Attempt.go_back(edit self) -> Bool {
+  claim result == old @can_go_back()
+  claim if not result { identical(self, old self) }
 
+  // He never shrinks, and Back leaves no charm waiting that would make him grow.
+  claim @game.newt.length == old @game.newt.length
+  claim if result { @unspent_taps == 0 and @script.is_empty() }
+
+  spec kept = max(old @landings.size - Int(old @has_just_gone_back), 0)
+  claim if result {
+    is_as_it_was(@game, if kept == 0 { old @start } else { (old @landings)[kept - 1] })
+  }
+
+  claim if result { identical(@landings[..], (old @landings)[..kept]) }
+  claim if result { @has_just_gone_back and @idle_turns == 0 and not @is_stuck }
+  claim identical(@start, old @start)
+
+  if not @can_go_back() { return false }
   if @has_just_gone_back { _ = @landings.pop() }
   @game.rewind(@landings.last() else @start)
 
@@ -75,6 +99,8 @@ pub fn Attempt.go_back(edit self) {
     landings: @landings,
     has_just_gone_back: true,
   }
+
+  true
 }
 
 // Returns what happened in that time.
@@ -125,6 +151,15 @@ fn Attempt.tick(edit self, is_charmed: Bool) -> List<Event> {
     @idle_turns == old @idle_turns + Int(has_turned)
       and @is_stuck == (old @is_stuck or (has_turned and @idle_turns >= 3 and is_dead_end(@game)))
   }
+
+  // Only coming down on a shelf from the air is a landing.
+  claim if old @game.walker.body.place == :air and @game.walker.body.place is :shelf(_) {
+    identical(@landings, old @landings + [@game])
+  } else {
+    identical(@landings, old @landings)
+  }
+
+  claim identical(@start, old @start) and not @has_just_gone_back
 
   before = copy @game
   @game.tick(is_charmed)

@@ -349,13 +349,13 @@ test "in A Long Stride, Back from the floor lets him try the gap again, as often
   var attempt = grown(5, 0.8, 130, 10.0)
   for _ in 0..3 {
     expect attempt.game.ending() == :missed
-    attempt.go_back()
+    expect attempt.go_back()
     expect is_at(attempt, 2, 190.0) and attempt.game.walker.facing == :left
     expect attempt.game.shelves[0].is_broken and attempt.remark == back
     expect seconds_until(edit attempt, it => it.game.walker.body.place == :floor) == "4.0"
   }
 
-  attempt.go_back()
+  expect attempt.go_back()
   pass_ticks(edit attempt, 84, false)
   while attempt.game.newt.length < 184 { _ = attempt.tick(true) }
   pass_ticks(edit attempt, 1200, false)
@@ -364,9 +364,9 @@ test "in A Long Stride, Back from the floor lets him try the gap again, as often
 
 test "in A Weak Spot, a second Back goes to the landing before" {
   var attempt = grown(0, 1.0, 147, 6.0)
-  attempt.go_back()
+  expect attempt.go_back()
   expect is_at(attempt, 3, 660.0)
-  attempt.go_back()
+  expect attempt.go_back()
   expect is_at(attempt, 2, 415.0)
   expect seconds_until(edit attempt, it => it.game.ending() is not none) == "5.3"
   expect mark(attempt.game, lessons[0].par).stars() == 3
@@ -375,7 +375,7 @@ test "in A Weak Spot, a second Back goes to the landing before" {
 test "in Avalanche, Back restores the boards with their loads, and they crack again" {
   var attempt = grown(9, 0.3, 185, 5.4)
   expect attempt.game.walker.body.place == :air and not attempt.recent.is_empty()
-  for _ in 0..3 { attempt.go_back() }
+  for _ in 0..3 { expect attempt.go_back() }
   expect attempt.game.walker.body.y == 200.0 and attempt.recent.is_empty()
   expect labels_of(attempt.game).map(it => it.text)[..3]
     == ["1,534 of 1,200 g", "600 of 2,100 g", "0 of 1,900 g"]
@@ -386,7 +386,7 @@ test "in Avalanche, Back restores the boards with their loads, and they crack ag
 test "in Tipping Point, Back starts the count of his turns afresh" {
   var attempt = grown(3, 0.0, 230, 19.0)
   expect attempt.remark == stuck
-  attempt.go_back()
+  expect attempt.go_back()
   expect attempt.remark == back and attempt.game.walker.body.y == 600.0
   expect seconds_until(edit attempt, it => it.remark == stuck) == "10.2"
 }
@@ -394,7 +394,7 @@ test "in Tipping Point, Back starts the count of his turns afresh" {
 test "walking from board to board isn't a landing, so Back goes to where he started" {
   var attempt = grown(0, 0.0, 100, 5.0)
   for _ in 0..2 {
-    attempt.go_back()
+    expect attempt.go_back()
     expect attempt.game == lessons[0].start
   }
 }
@@ -402,7 +402,7 @@ test "walking from board to board isn't a landing, so Back goes to where he star
 test "a first Back in the very tick of a landing stays at that landing" {
   var attempt = grown(0, 1.0, 147, 2.6)
   _ = seconds_until(edit attempt, it => it.game.walker.body.y == 200.0)
-  attempt.go_back()
+  expect attempt.go_back()
   expect is_at(attempt, 2, 415.0)
 }
 
@@ -412,7 +412,7 @@ test "a newt who has grown since he landed keeps his length, even if it wedged h
   length = copy attempt.game.newt.length
   expect attempt.game.ending() == :wedged
   for _ in 0..5 {
-    attempt.go_back()
+    expect attempt.go_back()
     expect attempt.game.newt.length == length and not attempt.game.newt.is_growing()
   }
 
@@ -423,14 +423,14 @@ test "a jar that has broken since the landing is whole again, and is counted onc
   var attempt = Attempt(lessons[6])
   _ = attempt.advance(30.0, true)
   expect attempt.game.jars() == Tally { whole: 5, broken: 3 }
-  for _ in 0..5 { attempt.go_back() }
+  for _ in 0..5 { expect attempt.go_back() }
   expect attempt.game.jars() == Tally { whole: 8, broken: 0 }
 }
 
 test "Back drops a tap that hadn't been spent" {
   var attempt = Attempt(lessons[0])
   attempt.tap()
-  attempt.go_back()
+  expect attempt.go_back()
   _ = attempt.advance(1.0, false)
   expect attempt.game.newt.length == 100
 }
@@ -473,10 +473,10 @@ fn expect_back_matches_film(lesson: Lesson, followed: Int, moves: Moves) {
     if move is :wait(units) | :hold(units) {
       for _ in 0..Int(units) * 3 { film_tick(edit attempt, edit film, move is :hold(_)) }
     } else if attempt.game.walker.body.place == :water {
-      expect not attempt.can_go_back()
+      expect not attempt.can_go_back() and not attempt.go_back()
     } else {
       length = copy attempt.game.newt.length
-      attempt.go_back()
+      expect attempt.go_back()
       film.wind_back()
       (now, then) = (attempt.game, film.frames[film.frames.size - 1])
       expect (now.walker, now.shelves, now.things) == (then.walker, then.shelves, then.things)

@@ -117,7 +117,25 @@ spec fn is_cushion_under(thing: Thing, jar: Body) -> Bool {
 
 // Puts everything back as it was in an earlier state of this game, except that he never shrinks.
 pub fn Cupboard.rewind(edit self, earlier: Cupboard) {
+  claim @newt.length == old @newt.length and not @newt.is_growing()
+  claim is_as_it_was(self, earlier)
+
   self = Cupboard { ..earlier, newt: Newt(length: @newt.length) }
+}
+
+pub spec fn is_as_it_was(game: Cupboard, earlier: Cupboard) -> Bool {
+  identical(game, Cupboard { ..earlier, newt: game.newt })
+}
+
+// The two have the same tank, boards of the same strengths, and the same things.
+pub spec fn is_same_cupboard(game: Cupboard, start: Cupboard) -> Bool {
+  identical(game.tank, start.tank)
+    and game.shelves.size == start.shelves.size
+    and game.things.size == start.things.size
+    and (every i in 0..game.shelves.size { game.shelves[i].strength == start.shelves[i].strength })
+    and every i in 0..game.things.size {
+      game.things[i].kind == start.things[i].kind and game.things[i].grams == start.things[i].grams
+    }
 }
 
 fn Cupboard.strain_shelves(edit self) {
