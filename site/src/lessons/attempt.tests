@@ -399,6 +399,14 @@ test "walking from board to board isn't a landing, so Back goes to where he star
   }
 }
 
+test "nor is striding over a gap a landing, so Back goes to where he came down on that row" {
+  var attempt = Attempt(lessons[1])
+  expect play_until(edit attempt, 16, [Cue { at: 0.0, length: 231 }])
+    .has("At 23.1 cm, he steps over a gap that fits 23 cm.")
+  expect attempt.go_back() and attempt.game.walker.body.y == 200.0
+  expect attempt.go_back() and attempt.game.walker == lessons[1].start.walker
+}
+
 test "a first Back in the very tick of a landing stays at that landing" {
   var attempt = grown(0, 1.0, 147, 2.6)
   _ = seconds_until(edit attempt, it => it.game.walker.body.y == 200.0)
