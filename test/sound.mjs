@@ -8,27 +8,40 @@ import { desktop, phone, with_game } from "./support/chromium.mjs";
 
 const flags = ["--autoplay-policy=document-user-activation-required"];
 
-// Puts a meter between the page and the speaker.
+// Puts a meter between the page and the speaker, and counts the sounds that are started while the
+// speaker is stopped, since those have to wait for it.
 function spy() {
-  window.heard = { peak: 0 };
+  window.heard = { peak: 0, saved_up: 0 };
   window.AudioContext = class extends AudioContext {
     #meter = new AnalyserNode(this, { fftSize: 32768 });
 
     constructor(...options) {
       super(...options);
+      window.speaker = this;
       this.#meter.connect(super.destination);
       const samples = new Float32Array(this.#meter.fftSize);
+      let measured_until = 0;
       setInterval(() => {
+        const now = this.currentTime;
+        const fresh = Math.floor((now - measured_until) * this.sampleRate);
+        measured_until = now;
         this.#meter.getFloatTimeDomainData(samples);
-        for (const sample of samples) heard.peak = Math.max(heard.peak, Math.abs(sample));
-      }, 50);
+        for (const sample of samples.subarray(Math.max(samples.length - fresh, 0))) {
+          heard.peak = Math.max(heard.peak, Math.abs(sample));
+        }
+      }, 20);
     }
 
     get destination() { return this.#meter; }
   };
+
+  const start = AudioScheduledSourceNode.prototype.start;
+  AudioScheduledSourceNode.prototype.start = function (...times) {
+    if (this.context.state !== "running") heard.saved_up += 1;
+    start.apply(this, times);
+  };
 }
 
-// The meter remembers about 0.7 s, so this hears a little of what came before too.
 async function peak_over(tab, milliseconds) {
   await tab.run(() => heard.peak = 0);
   await sleep(milliseconds);
@@ -58,3 +71,37 @@ test("a first hold of Space is heard while it lasts", () =>
     await tab.key_down(" ");
     expect_usual(await peak_over(tab, 3000));
   }));
+
+// He grows, cracks boards and lands in this hold, which the verdict ends before the finger lifts.
+test("no sound of a whole game waits for the speaker, and the next game is heard", () =>
+  with_game({ screen: phone, flags, spy }, async tab => {
+    await tab.finger_down("#scene");
+    await tab.until(() => document.querySelector(".verdict") !== null);
+    await tab.finger_up();
+    assert.equal(await tab.run(() => heard.saved_up), 0);
+    assert.equal(await peak_over(tab, 500), 0);
+
+    await tab.tap(".verdict button", "Show me how");
+    await tab.until(() => heard.peak > 0.1);
+  }));
+
+// A phone stops the speaker like this for a call. Each of these games is stopped in mid-sound.
+for (const [sound, has_begun] of [
+  ["his growth", () => heard.peak > 0],
+  ["a crack", () => document.querySelector(".remark").textContent.startsWith("Crack!")],
+  ["the fanfare", () => document.querySelector(".verdict") !== null],
+]) {
+  test(`if the speaker stops during ${sound}, nothing is left to play when it starts again`, () =>
+    with_game({ screen: desktop, flags, spy }, async tab => {
+      await tab.press("s");
+      await tab.until(has_begun);
+      await tab.run(() => {
+        document.querySelector("[data-tip=Pause]").click();
+        return speaker.suspend();
+      });
+
+      await sleep(500);
+      await tab.run(() => speaker.resume());
+      assert.equal(await peak_over(tab, 1000), 0);
+    }));
+}
