@@ -73,9 +73,10 @@ test("a first hold of Space is heard while it lasts", () =>
   }));
 
 // He grows, cracks boards and lands in this hold, which the verdict ends before the finger lifts.
+// It's on the big button, since an emulated finger clicks what's under it however long it was down.
 test("no sound of a whole game waits for the speaker, and the next game is heard", () =>
   with_game({ screen: phone, flags, spy }, async tab => {
-    await tab.finger_down("#scene");
+    await tab.finger_down("#charm");
     await tab.until(() => document.querySelector(".verdict") !== null);
     await tab.finger_up();
     assert.equal(await tab.run(() => heard.saved_up), 0);

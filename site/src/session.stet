@@ -80,7 +80,9 @@ pub fn hold(source: Hold) {
 }
 
 pub fn release(source: Hold) {
-  if @holds.swap_remove(source) { sound.wake() }
+  // A finger allows sound only as it lifts, even if something else has ended its hold.
+  sound.wake()
+  _ = @holds.swap_remove(source)
 }
 
 task play {

@@ -9,14 +9,39 @@ pub live is_muted = @muting.value
 
 var audio: AudioContext? = none
 
+// Every tone goes through this, and there's one only while the browser is playing sound.
+var outlet: GainNode? = none
+
 pub fn toggle() { @muting.set(not @is_muted) }
 
-// A browser allows sound only after a click or a key press, so those call this.
-pub fn wake() {
-  if @audio is none and window.supports("AudioContext") { @audio = AudioContext() }
+// A browser allows sound only once a key is pressed, a mouse clicks or a finger lifts, so those
+// call this. A call that comes too early waits, and mustn't hold up the next.
+pub action wake() {
+  overlap if running
 
-  // A phone keeps the sound suspended until something is played as a finger lifts.
-  tone(:sine, 440.0, 440.0, 0.01, 0.001)
+  if @audio is none and window.supports("AudioContext") { @audio = AudioContext() }
+  context = @audio else return
+
+  // If there's no speaker to be had, the game goes on in silence.
+  await context.resume() catch _ { return }
+}
+
+// While a browser isn't playing, its clock stands still, and it keeps any tones for later. So those
+// that are ringing when it stops, as it does for a phone call, are cut off with their outlet.
+task keep_outlet {
+  run while @audio is not none
+
+  context = @audio else return
+  loop {
+    while context.state != :running { _ = await context.next_statechange() }
+    opened = GainNode(context)
+    opened.connect(context.destination)
+    @outlet = opened
+
+    while context.state == :running { _ = await context.next_statechange() }
+    opened.disconnect()
+    @outlet = none
+  }
 }
 
 // A newt who's twice as long sounds an octave lower.
@@ -56,7 +81,8 @@ fn clatter(shape: OscillatorType, count: Int, lowest: F64, bend: F64, seconds: F
 
 fn tone(shape: OscillatorType, from: F64, to: F64, seconds: F64, loudness: F64, delay: F64 = 0.0) {
   if @is_muted { return }
-  context = @audio else return
+  output = @outlet else return
+  context = output.context
   start = context.current_time + delay
   wave = OscillatorNode(context, type: shape)
   wave.frequency.set_value_at_time(from, start)
@@ -65,7 +91,7 @@ fn tone(shape: OscillatorType, from: F64, to: F64, seconds: F64, loudness: F64, 
   volume.gain.set_value_at_time(loudness, start)
   volume.gain.exponential_ramp_to_value_at_time(0.001, start + seconds)
   wave.connect(volume)
-  volume.connect(context.destination)
+  volume.connect(output)
   wave.start(start)
   wave.stop(start + seconds)
 }
