@@ -1,7 +1,10 @@
+import ../lessons/attempt { Attempt }
 import ../lessons/labels { labels_of }
-import ../lessons/lesson { calls_for_charm }
+import ../lessons/lesson { Cue, calls_for_charm }
+import ../lessons/marks { mark }
 import ../lessons/syllabus { lessons }
 import ../quizzes/quiz { quiz }
+import ../rules/measures { Length }
 import ./camera { Camera }
 
 // A letter is `breadth` times as wide as its font is high. In Arial, that's about 0.46.
@@ -133,4 +136,51 @@ test "on a small phone, each quiz's labels and weights stay apart all through it
   }
 
   expect crowded == Set<Int>()
+}
+
+// A crossed-out label has two more letters.
+fn plates_for(labels: [Label], least_font: F64, breadth: F64) -> List<Plate> {
+  label_plates(labels, least_font, (it, font) => {
+    F64(it.text.size + if it.limit == :length(true) { 2 } else { 0 }) * font * breadth
+  })
+}
+
+fn desktop_plate(game: Cupboard, text: Str) -> Plate {
+  labels = labels_of(game)
+  index = labels.find_where(it => it.text.ends_with(text)) else panic("no label says that")
+  plates_for(labels, Camera.fitting(1280.0, 800.0).least_font(1.0), 0.46)[index]
+}
+
+// A quiz as it is 30 s after its start, with one hold.
+fn after_one_hold(number: Int, at: F64, length: Length) -> Attempt {
+  var attempt = Attempt(quiz(number))
+  for _ in 0..3600 {
+    _ = attempt.advance(1.0 / 120.0, calls_for_charm([Cue { at, length }], attempt.game))
+  }
+
+  attempt
+}
+
+test "on a desktop, a pair that he has shoved onto a board doesn't hide that board's label" {
+  (number, at, length, board, pair) =
+    each((197, 2.6, 192, "700 of 1,420 g", "fits 19 cm"), (993, 0.8, 172, "910 g", "fits 17 cm"))
+  game = after_one_hold(number, at, length).game
+  (gold, blue) = (desktop_plate(game, board), desktop_plate(game, pair))
+  expect are_apart(gold, blue) and is_in_view(gold) and is_in_view(blue)
+}
+
+test "in quiz 197 another label stays put meanwhile, and two more taps earn three stars" {
+  var attempt = after_one_hold(197, 2.6, 192)
+  expect desktop_plate(attempt.game, "100 of 240 g")
+    == desktop_plate(quiz(197).start, "100 of 240 g")
+  for _ in 0..2 { attempt.tap() }
+  _ = attempt.advance(30.0, false)
+  expect mark(attempt.game, quiz(197).par).stars() == 3
+}
+
+test "on a desktop, a pair's label doesn't hide that of oak that's overloaded after Back" {
+  var attempt = after_one_hold(21, 2.0, 400)
+  expect attempt.go_back()
+  game = attempt.game
+  expect are_apart(desktop_plate(game, "7,190 of 5,000 g"), desktop_plate(game, "fits 23 cm"))
 }
