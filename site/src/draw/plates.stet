@@ -38,6 +38,11 @@ pub fn label_plates(
   least_font: F64,
   measure: fn(Label, F64) -> F64,
 ) -> List<Plate> {
+  claim result.size == labels.size
+  claim every later in 0..result.size {
+    every earlier in 0..later { not result[later].covers(result[earlier]) }
+  }
+
   font = max(label_font, least_font)
   var plates = List<Plate>()
   for label in labels {

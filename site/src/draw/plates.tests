@@ -1,9 +1,10 @@
+import random
 import ../lessons/attempt { Attempt }
 import ../lessons/labels { labels_of }
-import ../lessons/lesson { Cue, calls_for_charm }
+import ../lessons/lesson { Cue, Lesson, calls_for_charm }
 import ../lessons/marks { mark }
 import ../lessons/syllabus { lessons }
-import ../quizzes/quiz { quiz }
+import ../quizzes/quiz { quiz, quiz_count }
 import ../rules/measures { Length }
 import ./camera { Camera }
 
@@ -183,4 +184,68 @@ test "on a desktop, a pair's label doesn't hide that of oak that's overloaded af
   expect attempt.go_back()
   game = attempt.game
   expect are_apart(desktop_plate(game, "7,190 of 5,000 g"), desktop_plate(game, "fits 23 cm"))
+}
+
+// A label's own place is where it would be if there were no others.
+fn expect_room_for_all(labels: [Label], least_font: F64, breadth: F64) {
+  plates = plates_for(labels, least_font, breadth)
+  own_places = labels.map(label => plates_for([label], least_font, breadth)[0])
+  for index, plate in plates {
+    expect plates[..index].all(other => are_apart(plate, other))
+    if plate != own_places[index] {
+      others = own_places[..index] + own_places[index + 1..]
+      expect others.any(other => not are_apart(own_places[index], other))
+      expect is_in_view(plate)
+
+      // It's still nearer to its own row than to any other.
+      expect plate.y.is_near(own_places[index].y, 100.0)
+    }
+  }
+}
+
+// The player follows the solution for a while, and then holds, lets go and goes back at random.
+fn expect_room_all_through(lesson: Lesson, seed: Int) {
+  var attempt = Attempt(lesson), dice = random.new(u64(seed)), is_held = false
+  for _ in 0..dice.below(3600) {
+    _ = attempt.advance(1.0 / 120.0, calls_for_charm(lesson.solution, attempt.game))
+  }
+
+  for _ in 0..60 {
+    if dice.below(if is_held { 3 } else { 8 }) == 0 { is_held = not is_held }
+    if dice.below(20) == 0 { _ = attempt.go_back() }
+    _ = attempt.advance(0.5, is_held)
+
+    // These run from a desktop's least font, 15, to those of the two small phones, 32 and 41.
+    least_font = [15.0, 15.0, 26.0, 32.0, 41.0][dice.below(5)]
+    expect_room_for_all(labels_of(attempt.game), least_font, 0.42 + 0.14 * dice.float())
+  }
+}
+
+test "in a stray game of any lesson or quiz, in any window, labels move just to keep apart" {
+  set_time_limit(600s)
+  for seed in 0..240 { expect_room_all_through(lessons[seed % lessons.size], seed) }
+  for number in 1..=quiz_count { expect_room_all_through(quiz(number), number) }
+}
+
+fn label_at(x: F64, y: F64) -> Label {
+  Label { subject: "Board", text: "100 of 1,000 g", x, y, limit: :weight(0.1) }
+}
+
+test "a label that makes room doesn't take the place of one that met no other" {
+  least_font = each(15.0, 41.0)
+  below = 300.0 + 1.6 * (max(least_font, 23.0) + 10.0)
+  labels = [label_at(400.0, 300.0), label_at(400.0, 316.0), label_at(400.0, below + 16.0)]
+  plates = plates_for(labels, least_font, 0.46)
+  expect plates[2] == plates_for(labels[2..], least_font, 0.46)[0]
+  expect are_apart(plates[1], plates[0]) and are_apart(plates[1], plates[2])
+}
+
+test "however many labels there are, and wherever, none covers another" (
+  places: List<(u8, u8)>,
+  least_font: u8,
+) {
+  labels = places.map(((x, y)) => label_at(3.0 * F64(x), 4.5 * F64(y)))
+  plates = plates_for(labels, F64(least_font), 0.5)
+  expect plates.size == labels.size
+  for index, plate in plates { expect plates[..index].all(other => are_apart(plate, other)) }
 }
