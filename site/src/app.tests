@@ -1,7 +1,8 @@
 import test_tabs { BrowserTab, TestColor, css, wait }
 import ./lessons/syllabus { lessons }
 import ./playing {
-  await_verdict, choose, choose_quiz, color_at, hold_for, is_orange, length_shown, open_game, title,
+  await_verdict, choose, choose_quiz, color_at, grow_by, hold_for, is_orange, length_shown,
+  open_game, title,
 }
 import ./quizzes/quiz { quiz }
 import ./rules/body { Tank }
@@ -52,6 +53,19 @@ test "a board's label is filled by the share of its strength that's in use" {
   // The label is centered at 340 and says "400 of 600 g", so the fill passes its middle.
   expect color_at(tab, 350.0, 20.0) == TestColor { r: 0xff, g: 0x8a, b: 0x5c, a: 255 }
   expect color_at(tab, 385.0, 20.0) == TestColor { r: 0xff, g: 0xd7, b: 0x6e, a: 255 }
+}
+
+test "a pair's label is drawn below that of the board that he has shoved it onto" {
+  set_time_limit(120s)
+  tab = open_game(address: "/?quiz=197")
+  tab.press("r")
+  grow_by(tab, 92, 2600ms)
+  wait(25s)
+  expect tab.texts(css(".stage li"))[3..5] == ["Board: 700 of 1,420 g", "Pair of jars: fits 19 cm"]
+
+  // These are at the foot of each label, where the two would overlap.
+  expect color_at(tab, 740.0, 844.0) == TestColor { r: 0xff, g: 0xd7, b: 0x6e, a: 255 }
+  expect color_at(tab, 740.0, 882.0) == TestColor { r: 0xf3, g: 0xa5, b: 0x9c, a: 255 }
 }
 
 // The claims in draw/ say what each figure is, but not that it can be seen. Each of these places is

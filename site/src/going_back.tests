@@ -1,6 +1,6 @@
 import test_tabs { BrowserTab, css, wait }
 import ./playing {
-  await_verdict, choose, choose_quiz, color_at, hold_for, is_growing, is_orange, length_shown,
+  await_verdict, choose, choose_quiz, color_at, grow_by, hold_for, is_growing, is_orange, length_shown,
   open_game, title,
 }
 import ./quizzes/quiz { quiz }
@@ -16,14 +16,6 @@ fn has_gone_back(tab: BrowserTab) -> Bool {
 fn is_drawn_at(tab: BrowserTab, row: Int, x: F64) -> Bool {
   wait(100ms)
   is_orange(color_at(tab, x, 200.0 * F64(row - 1) - 16.0))
-}
-
-// The charm adds 4 mm in its first 400 ms, and then one every 25 ms.
-fn grow_by(tab: BrowserTab, millimeters: Int, after: Duration) {
-  tab.set_frame_rate(40)
-  wait(after)
-  hold_for(tab, 400ms + 25ms * (millimeters - 4))
-  tab.set_frame_rate(10)
 }
 
 // Plays A Weak Spot for 6 s, by when he has landed twice.

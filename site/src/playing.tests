@@ -47,6 +47,14 @@ pub fn hold_for(tab: BrowserTab, time: Duration) {
   tab.key_up("space")
 }
 
+// The charm adds 4 mm in its first 400 ms, and then one every 25 ms.
+pub fn grow_by(tab: BrowserTab, millimeters: Int, after: Duration) {
+  tab.set_frame_rate(40)
+  wait(after)
+  hold_for(tab, 400ms + 25ms * (millimeters - 4))
+  tab.set_frame_rate(10)
+}
+
 pub fn await_verdict(tab: BrowserTab) -> List<Text> {
   expect becomes_true(40s, () => tab.count(css(".verdict")) == 1)
   tab.texts(css(".verdict :is(h2, p)"))

@@ -1,5 +1,5 @@
-// The plates that the labels, his tag and the things' weights are written on. In a small picture
-// they're enlarged, so that they can be read, and then have to make room for one another.
+// The plates that the labels, his tag and the things' weights are written on. They make room for
+// one another, and in a small picture they're enlarged, so that they can be read.
 import ../lessons/labels { Label }
 import ../rules/cupboard { Cupboard }
 import ../rules/measures { weight_text }
@@ -44,14 +44,29 @@ pub fn label_plates(
   }
 
   font = max(label_font, least_font)
-  var plates = List<Plate>()
+  var wanted = List<Plate>()
   for label in labels {
     writing = measure(label, font)
     added_width = writing * (1.0 - label_font / font)
     x = label.x + (label.spreads?.sign else 0.0) * added_width / 2.0
     y = label.y + (font - label_font) / 2.0
     plate = Plate { x, y, width: writing + 22.0, font }
-    plates.push(if font == label_font { plate } else { plate.kept_in_view().clear_of(plates) })
+    wanted.push(if font == label_font { plate } else { plate.kept_in_view() })
+  }
+
+  make_room(wanted)
+}
+
+// Where two plates meet, the later one moves. It mustn't push out one that met nothing but itself.
+fn make_room(wanted: [Plate]) -> List<Plate> {
+  alone = wanted.filter(plate => wanted.count(other => plate.covers(other)) == 1)
+  var plates = List<Plate>()
+  for plate in wanted {
+    if plates.any(other => plate.covers(other)) {
+      plates.push(plate.kept_in_view().clear_of(copy plates + copy alone))
+    } else {
+      plates.push(plate)
+    }
   }
 
   plates
@@ -98,8 +113,10 @@ fn Plate.kept_in_view(self) -> Plate {
   Plate { ..self, x, y }
 }
 
-// Makes the shortest move to one side or down that clears the others, if there is one.
+// Makes the shortest move to one side or down that clears the others.
 fn Plate.clear_of(self, others: [Plate]) -> Plate {
+  claim every other in others { not result.covers(other) }
+
   var places: List<Plate> = [self]
   for other in others {
     (across, down) = @spacing_from(other)
@@ -109,7 +126,11 @@ fn Plate.clear_of(self, others: [Plate]) -> Plate {
   }
 
   places.retain(it => it == it.kept_in_view() and not others.any(other => it.covers(other)))
-  places.min_by(it => (it.x - @x).abs() + (it.y - @y).abs()) else self
+  var moved = places.min_by(it => (it.x - @x).abs() + (it.y - @y).abs()) else self
+
+  // If the view has no room for that, it goes down out of it, and leaves the others to be read.
+  while others.any(other => moved.covers(other)) { moved.y += @height() }
+  moved
 }
 
 pub fn Plate.covers(self, other: Plate) -> Bool {
