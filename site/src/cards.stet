@@ -6,7 +6,7 @@ import ./lessons/syllabus { lessons }
 import ./quiz_picker { QuizPicker }
 import ./rules/cupboard { Cupboard, Ending }
 import ./rules/measures { length_text, short_length_text, weight_text }
-import ./session
+import ./session { Card }
 import ./toolbar
 
 table headline(ending: Ending) -> Str {
@@ -31,6 +31,14 @@ fn press_on_card(event: KeyEvent) {
   toolbar.press_shortcut(event)
 }
 
+// This hears a click after the button that it was on has acted. One that a key makes has no count,
+// and one outside the card is on the dialog itself.
+fn click_on_card(event: PointerEvent, card: Card) {
+  if event.click_count > 0 and not event.target_is_self and session.card != card {
+    session.outwait_double_click()
+  }
+}
+
 pub view Verdict(ending: Ending) {
   live game = session.attempt.game
   live has_passed = ending == :splash and not session.attempt.is_demonstration()
@@ -39,6 +47,7 @@ pub view Verdict(ending: Ending) {
     class="verdict"
     aria-label="The verdict"
     on.close={session.close_card()}
+    on.click={click_on_card(event, :verdict(ending))}
     on.keydown={press_on_card(event)}
   >
     <h2>{headline(ending)}</h2>
@@ -94,6 +103,7 @@ pub view Syllabus() {
     class="syllabus"
     aria-label="Choose a lesson"
     on.close={session.close_card()}
+    on.click={click_on_card(event, :syllabus)}
     on.keydown={press_on_card(event)}
   >
     <h2>"Your report"</h2>

@@ -20,7 +20,7 @@ pub view CharmButton() {
 // An element that calls this also needs an on.pointermove, which makes it follow the pointer
 // outside its edges until it's let go.
 pub fn press_pointer(event: PointerEvent) {
-  if event.button == 0 { session.hold(:pointer(event.id)) }
+  if event.button == 0 { session.hold_when_ready(:pointer(event.id)) }
 }
 
 pub fn release_pointer(event: PointerEvent) { session.release(:pointer(event.id)) }

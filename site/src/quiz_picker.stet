@@ -35,7 +35,8 @@ pub view QuizPicker() {
           value={edit @typed}
           on.input={@is_refused = false}
         />
-        <button>"Go"</button>
+        // A submit would come after the card had heard the click, and seen nothing close.
+        <button type="button" on.click={open_typed()}>"Go"</button>
       </form>
     </div>
     <p class="refusal" role="alert">

@@ -33,6 +33,9 @@ pub var card: Card? = none
 pub var is_paused = false
 var holds = Set<Hold>()
 
+// These came too soon after a card closed, and will be holds if they're still down in time.
+var early_presses = Set<Hold>()
+
 pub live is_held = not @holds.is_empty()
 live ending = @attempt.game.ending()
 
@@ -41,7 +44,7 @@ pub fn begin(chosen: Paper) {
   @attempt = Attempt(@lesson)
   @card = none
   @is_paused = false
-  @holds.clear()
+  end_holds()
   Window.focus("charm")
 }
 
@@ -59,14 +62,14 @@ pub fn go_back() {
   if not @attempt.go_back() { return }
   @card = none
   @is_paused = true
-  @holds.clear()
+  end_holds()
 }
 
 pub fn toggle_pause() { @is_paused = not @is_paused }
 
 pub fn show_syllabus() {
   @card = :syllabus
-  @holds.clear()
+  end_holds()
 }
 
 pub fn close_card() { @card = none }
@@ -79,10 +82,35 @@ pub fn hold(source: Hold) {
   @holds.add(source)
 }
 
+// A card that closes at a click leaves the game under the second half of a double click.
+pub action outwait_double_click() {
+  restart if running
+
+  await sleep(400ms)
+}
+
+pub action hold_when_ready(source: Hold) {
+  overlap if running
+
+  if outwait_double_click.running {
+    @early_presses.add(source)
+    await until not outwait_double_click.running
+    if not @early_presses.swap_remove(source) { return }
+  }
+
+  hold(source)
+}
+
 pub fn release(source: Hold) {
   // A finger allows sound only as it lifts, even if something else has ended its hold.
   sound.wake()
   _ = @holds.swap_remove(source)
+  _ = @early_presses.swap_remove(source)
+}
+
+fn end_holds() {
+  @holds.clear()
+  @early_presses.clear()
 }
 
 task play {
@@ -115,7 +143,7 @@ task conclude {
   await until @card is none
   if @ending is some(ending) {
     @card = :verdict(ending)
-    @holds.clear()
+    end_holds()
     if stars > 0 { sound.play_fanfare(stars) }
   }
 }
@@ -140,6 +168,6 @@ task keep_address {
 task release_on_leaving {
   loop {
     await Window.wait_for(["blur", "visibilitychange"])
-    @holds.clear()
+    end_holds()
   }
 }
