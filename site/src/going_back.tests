@@ -1,9 +1,10 @@
 import test_tabs { BrowserTab, css, wait }
 import ./playing {
-  await_verdict, choose, choose_quiz, color_at, grow_by, hold_for, is_growing, is_orange, length_shown,
-  open_game, title,
+  await_verdict, choose, choose_quiz, color_at, grow_by, hold_for, is_growing, is_orange,
+  length_shown, open_game, title,
 }
 import ./quizzes/quiz { quiz }
+import ./rules/measures { length_text }
 
 with test_tabs
 
@@ -11,6 +12,8 @@ fn has_gone_back(tab: BrowserTab) -> Bool {
   tab.count(css("dialog")) == 0
     and tab.texts(css(".banner, .remark")) == ["Paused", "Back he goes. Resume when you're ready."]
 }
+
+const too_long = "He's too long for his tank, so you'll have to restart."
 
 // Whether he's drawn with his middle here. The top is row 1.
 fn is_drawn_at(tab: BrowserTab, row: Int, x: F64) -> Bool {
@@ -184,4 +187,41 @@ test "a worse game with Back doesn't lower a saved star" {
   tab.press("p")
   expect await_verdict(tab)[0] == "Splash!" and tab.count(css(".earned")) == 2
   expect tab.stored(:local, "report") == `{"best":[[0,3]]}`
+}
+
+test "a verdict offers Back, and its remark says to resume, only while he fits the tank" {
+  set_time_limit(240s)
+  (lesson, length, headline, fits) = each(
+    ("Tread Lightly", 280, "Plop.", true),
+    ("Tread Lightly", 281, "Plop.", false),
+    ("Avalanche", 248, "Wedged!", false),
+  )
+
+  tab = open_game()
+  choose(tab, lesson)
+  grow_by(tab, length - 100, 0ms)
+  expect await_verdict(tab)[0] == headline and length_shown(tab) == length_text(length)
+  if fits {
+    tab.click(css(".verdict button", text: "Back"))
+    expect has_gone_back(tab)
+  } else {
+    expect tab.texts(css(".verdict button")) == ["Show me how", "Try again"]
+    tab.press("escape")
+    tab.click("Back")
+    expect tab.texts(css(".banner, .remark")) == ["Paused", too_long]
+  }
+}
+
+test "the remark after Back lasts as long as the pause, and no longer" {
+  set_time_limit(240s)
+  tab = open_game()
+  land_twice(tab)
+  tab.press("b")
+  wait(5s)
+  expect has_gone_back(tab)
+  tab.click("Resume")
+  wait(200ms)
+  expect tab.texts(css(".remark"))
+    == ["Hold Space, the button or the cupboard. A tap adds a millimeter."]
+  expect await_verdict(tab)[0] == "Splash!" and tab.count(css(".earned")) == 3
 }
