@@ -9,12 +9,16 @@ import ./lesson { Cue, Lesson, calls_for_charm }
 const seconds_remembered = 2.0
 const turns_before_nudge = 3
 
+const opening_remark = "Hold Space, the button or the cupboard. A tap adds a millimeter."
+const resume_remark = "Back he goes. Resume when you're ready."
+const too_long_remark = "He's too long for his tank, so you'll have to restart."
+
 pub data Memory { event: Event, age: F64 = 0.0 }
 
 pub type Attempt {
   pub readonly game: Cupboard,
   pub readonly recent: List<Memory> = [],
-  pub readonly remark: Text = "Hold Space, the button or the cupboard. A tap adds a millimeter.",
+  pub readonly remark: Text = opening_remark,
   script: List<Cue> = [],
   idle_turns: Int = 0,
   is_stuck: Bool = false,
@@ -33,6 +37,12 @@ pub type Attempt {
   claim every landing in @landings {
     is_same_cupboard(landing, @start) and landing.walker.body.place is :shelf(_)
   }
+  // A player is never told to resume a game that's going on, or one that he has outgrown.
+  claim if @remark == resume_remark {
+    @has_just_gone_back and @game.newt.length <= @game.tank.fits()
+  }
+  // Nor is a player told that he's too long while he fits.
+  claim if @remark == too_long_remark { @game.newt.length > @game.tank.fits() }
 
 pub fn Attempt.new(lesson: Lesson) -> Attempt {
   claim identical(result.game, lesson.start)
@@ -85,6 +95,7 @@ pub fn Attempt.go_back(edit self) -> Bool {
 
   claim if result { identical(@landings[..], (old @landings)[..kept]) }
   claim if result { @has_just_gone_back and @idle_turns == 0 and not @is_stuck }
+  claim if result { @remark == resume_remark or @remark == too_long_remark }
   claim identical(@start, old @start)
 
   if not @can_go_back() { return false }
@@ -94,7 +105,7 @@ pub fn Attempt.go_back(edit self) -> Bool {
   // His turns, any waiting taps and the effects belong to the play that was undone.
   self = Attempt {
     game: @game,
-    remark: "Back he goes. Resume when you're ready.",
+    remark: resume_remark,
     start: @start,
     landings: @landings,
     has_just_gone_back: true,
@@ -160,6 +171,11 @@ fn Attempt.tick(edit self, is_charmed: Bool) -> List<Event> {
   }
 
   claim identical(@start, old @start) and not @has_just_gone_back
+
+  // When nothing happens, the only remark that gives way is the one to resume.
+  claim if result.is_empty() {
+    @remark == if old @remark == resume_remark { opening_remark } else { old @remark }
+  }
 
   before = copy @game
   @game.tick(is_charmed)
