@@ -268,14 +268,16 @@ test "a small phone shows all of a quiz at once, and the report's button and box
 test "on a small phone, each button of a Plop verdict can be pressed, and all shows after Back" {
   set_time_limit(600s)
   (width, height) = each((375, 553), (667, 375))
-  is_quiz = each(false, true)
-  tab = open_game(address: if is_quiz { "/?quiz=21" } else { "/" })
-  if not is_quiz { choose(tab, "The Final Exam") }
+  (paper, held, fits) =
+    each(("The Final Exam", 8s, false), ("Pop Quiz 21", 8s, false), ("A Long Stride", 1s, true))
+  tab = open_game(address: "/?quiz=21")
+  if paper != title(tab) { choose(tab, paper) }
   tab.resize(width, height, pixel_ratio: 2.0)
   wait(2s)
-  hold_for(tab, 8s)
+  hold_for(tab, held)
   expect await_verdict(tab)[0] == "Plop."
-  expect tab.texts(css(".verdict button")) == ["Show me how", "Back", "Try again"]
+  expect tab.texts(css(".verdict button")).join(", ")
+    == if fits { "Show me how, Back, Try again" } else { "Show me how, Try again" }
 
   // Pointing fails if something else is in the way.
   for label in tab.texts(css(".verdict button")) {
@@ -286,8 +288,9 @@ test "on a small phone, each button of a Plop verdict can be pressed, and all sh
     tab.point_at(button, it.width / 2.0, it.height / 2.0)
   }
 
-  tab.tap(css(".verdict button", text: "Back"))
+  if fits { tab.tap(css(".verdict button", text: "Back")) } else { tab.press("b") }
   wait(100ms)
+  expect tab.has_text(css(".remark"), if fits { "Back he goes." } else { "He's too long" })
   expect tab.is_visible("Resume") and tab.count(css(".toolbar button")) == 6
   expect shows_everything(tab, width, height) and not tab.overflows_horizontally(css("html"))
 }

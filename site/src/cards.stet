@@ -57,7 +57,7 @@ pub view Verdict(ending: Ending) {
     <footer>
       if ending != :splash {
         <button on.click={session.demonstrate()}>"Show me how"</button>
-        <button on.click={session.go_back()}>"Back"</button>
+        if not @game.has_outgrown_tank() { <button on.click={session.go_back()}>"Back"</button> }
       }
       <button
         class.primary={not @has_passed}

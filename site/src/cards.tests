@@ -61,7 +61,7 @@ test "never letting go wedges him, and the held key doesn't dismiss the verdict"
   expect tab.is_visible("He's {length_shown(tab)} long, and his tank only fits 34 cm.")
   tab.key_repeat("space")
   tab.key_up("space")
-  expect tab.texts(css(".verdict button")) == ["Show me how", "Back", "Try again"]
+  expect tab.texts(css(".verdict button")) == ["Show me how", "Try again"]
   tab.click("Try again")
   expect not is_growing(tab) and length_shown(tab) == "10.0 cm"
   expect tab.stored(:local, "report") is none

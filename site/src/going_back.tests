@@ -160,8 +160,9 @@ test "Back from a Wedged verdict doesn't shrink him" {
   hold_for(tab, 4s)
   expect await_verdict(tab)[0] == "Wedged!"
   length = length_shown(tab)
-  tab.click(css(".verdict button", text: "Back"))
-  expect has_gone_back(tab) and length_shown(tab) == length
+  tab.press("b")
+  expect tab.count(css("dialog")) == 0 and length_shown(tab) == length
+  expect tab.texts(css(".banner, .remark")) == ["Paused", too_long]
   for _ in 0..4 { tab.press("b") }
   expect length_shown(tab) == length and tab.texts(css(".stage li"))[0] == "Board: 400 of 600 g"
 }

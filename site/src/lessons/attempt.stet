@@ -105,7 +105,7 @@ pub fn Attempt.go_back(edit self) -> Bool {
   // His turns, any waiting taps and the effects belong to the play that was undone.
   self = Attempt {
     game: @game,
-    remark: resume_remark,
+    remark: if @game.has_outgrown_tank() { too_long_remark } else { resume_remark },
     start: @start,
     landings: @landings,
     has_just_gone_back: true,
@@ -180,6 +180,7 @@ fn Attempt.tick(edit self, is_charmed: Bool) -> List<Event> {
   before = copy @game
   @game.tick(is_charmed)
   @has_just_gone_back = false
+  if @remark == resume_remark { @remark = opening_remark }
   if before.walker.body.place == :air and @game.walker.body.place is :shelf(_) {
     @landings.push(@game)
   }

@@ -317,6 +317,7 @@ fn is_called_stuck_and_lost(game: Cupboard, ticks: Int) -> Bool {
 }
 
 const back = "Back he goes. Resume when you're ready."
+const too_long = "He's too long for his tank, so you'll have to restart."
 
 // Grows him to `length` from `at` seconds on, and stops when the game is `seconds` old.
 fn grown(lesson: Int, at: F64, length: Length, seconds: F64) -> Attempt {
@@ -427,6 +428,23 @@ test "a newt who has grown since he landed keeps his length, even if it wedged h
   expect attempt.game.walker == lessons[0].start.walker
 }
 
+test "the remark that he's too long stays as he walks, until something else is remarked on" {
+  var attempt = grown(6, 0.0, 281, 12.0)
+  for _ in 0..5 { expect attempt.go_back() }
+  pass_ticks(edit attempt, 12, false)
+  expect attempt.remark == too_long
+  expect play_until(edit attempt, 30, [])[0].starts_with("Crack!")
+}
+
+test "the remark to resume gives way even to a tap that makes him too long" {
+  var attempt = grown(6, 0.0, 280, 12.0)
+  for _ in 0..5 { expect attempt.go_back() }
+  expect attempt.remark == back
+  attempt.tap()
+  pass_ticks(edit attempt, 1, false)
+  expect attempt.game.newt.length == 281 and attempt.remark == Attempt(lessons[6]).remark
+}
+
 test "a jar that has broken since the landing is whole again, and is counted once" {
   var attempt = Attempt(lessons[6])
   _ = attempt.advance(30.0, true)
@@ -466,7 +484,7 @@ fn film_tick(edit attempt: Attempt, edit film: Film, is_charmed: Bool) {
   var plain = copy attempt.game
   plain.tick(is_charmed)
   _ = attempt.tick(is_charmed)
-  expect attempt.game == plain
+  expect attempt.game == plain and attempt.remark != back
   film.frames.push(plain)
   film.is_wound_back = false
 }
@@ -488,7 +506,8 @@ fn expect_back_matches_film(lesson: Lesson, followed: Int, moves: Moves) {
       film.wind_back()
       (now, then) = (attempt.game, film.frames[film.frames.size - 1])
       expect (now.walker, now.shelves, now.things) == (then.walker, then.shelves, then.things)
-      expect now.newt.length == length and attempt.remark == back
+      expect now.newt.length == length
+      expect attempt.remark == if length > lesson.start.tank.fits() { too_long } else { back }
     }
   }
 

@@ -181,6 +181,9 @@ pub fn Cupboard.jars(self) -> Tally {
   tally(@things)
 }
 
+// He never shrinks, so once this is true he can't splash, even by going back.
+pub fn Cupboard.has_outgrown_tank(self) -> Bool { @newt.length > @tank.fits() }
+
 // A game isn't over until all that he knocked loose has come to rest, so that no jar is counted as
 // whole on its way down.
 pub fn Cupboard.ending(self) -> Ending? {

@@ -10,7 +10,7 @@ pub fn is_dead_end(game: Cupboard) -> Bool {
   claim if game.newt.length > game.tank.fits() { result == is_still }
 
   if not game.are_things_at_rest() { return false }
-  if game.newt.length > game.tank.fits() { return true }
+  if game.has_outgrown_tank() { return true }
 
   // He paces at the length that he is. A longer newt turns sooner, but he could grow anywhere.
   longest: Length = min(game.tank.fits(), greatest_length)
