@@ -3,7 +3,7 @@
 import assert from "node:assert/strict";
 import { test } from "node:test";
 import { setTimeout as sleep } from "node:timers/promises";
-import { with_game } from "./support/chromium.mjs";
+import { desktop, phone, with_game } from "./support/chromium.mjs";
 
 // This draws on a GPU that's made in software, so the machine needs none.
 const flags = ["--use-angle=swiftshader", "--enable-unsafe-swiftshader", "--ignore-gpu-blocklist"];
@@ -44,3 +44,23 @@ test("the room comes back in a pause, and he's still paused at his length", () =
     assert.deepEqual(await tab.run(room_colors), before);
     assert.deepEqual([await tab.text(".banner"), await tab.text(".length dd")], ["Paused", "12.0 cm"]);
   }));
+
+async function screenshot(tab) {
+  return (await tab.ask("Page.captureScreenshot")).data;
+}
+
+// This looks at what shows in the window, so it covers any layer that's added to the picture later.
+for (const screen of [desktop, phone]) {
+  test(`at ${screen.width} by ${screen.height}, all looks as it did after each restart`, () =>
+    with_game({ screen, flags }, async tab => {
+      await pause_at_12_cm(tab);
+
+      // The desk has no canvas, and Chromium smooths its icons a shade differently after a restart.
+      await tab.run(() => document.querySelector(".desk").style.opacity = 0);
+      const before = await screenshot(tab);
+      for (const restart of [1, 2]) {
+        await restart_graphics(tab);
+        assert.ok(await screenshot(tab) === before, `the picture changed at restart ${restart}`);
+      }
+    }));
+}
