@@ -1,4 +1,4 @@
-// The picture is two canvases, so that the room is only painted when the window's size changes.
+// The picture is two canvases, so that the room is only painted when it has been wiped.
 import browser
 import ./charm
 import ./draw/brush { Pen }
@@ -37,14 +37,18 @@ pub view Stage() {
 
 fn keep_room_painted(canvas: HTMLCanvasElement) {
   pen = canvas.get_context("2d") else return
-  loop {
-    if resize(canvas) {
-      aim(pen, canvas)
-      draw_room(pen)
-    }
 
+  // When the browser's graphics restart, it hands the canvas back blank.
+  canvas.on_contextrestored(_ => paint_room(pen, canvas))
+  loop {
+    if resize(canvas) { paint_room(pen, canvas) }
     _ = await Window.next_frame()
   }
+}
+
+fn paint_room(pen: Pen, canvas: HTMLCanvasElement) {
+  aim(pen, canvas)
+  draw_room(pen)
 }
 
 fn animate(canvas: HTMLCanvasElement) {
