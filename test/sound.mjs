@@ -72,6 +72,27 @@ test("a first hold of Space is heard while it lasts", () =>
     expect_usual(await peak_over(tab, 3000));
   }));
 
+// Holds Space for 3 s from a fresh start, and returns the peak until a second after the verdict.
+async function peak_of_a_game(tab) {
+  await tab.run(() => heard.peak = 0);
+  await tab.press("r");
+  await tab.key_down(" ");
+  await sleep(3000);
+  await tab.key_up(" ");
+  await tab.until(() => document.querySelector(".verdict h2")?.textContent === "Splash!");
+  await sleep(1000);
+  return tab.run(() => heard.peak);
+}
+
+test("a muted game is silent to the end of its fanfare, and is heard once it's unmuted", () =>
+  with_game({ screen: desktop, flags, spy }, async tab => {
+    await tab.press("m");
+    assert.equal(await peak_of_a_game(tab), 0);
+    await tab.press("m");
+    const peak = await peak_of_a_game(tab);
+    assert.ok(peak > 0.1, `the peak was ${peak}`);
+  }));
+
 // He grows, cracks boards and lands in this hold, which the verdict ends before the finger lifts.
 // It's on the big button, since an emulated finger clicks what's under it however long it was down.
 test("no sound of a whole game waits for the speaker, and the next game is heard", () =>

@@ -1,5 +1,7 @@
-import test_tabs { css, open_blank_tab, wait }
-import ./playing { await_verdict, choose, hold_for, is_growing, length_shown, open_game }
+import test_tabs { css, wait }
+import ./playing {
+  await_verdict, choose, hold_for, is_growing, length_shown, open_game, open_with, title,
+}
 
 with test_tabs
 
@@ -72,8 +74,13 @@ test "the verdict counts the jars that he brought down" {
   tab = open_game()
   choose(tab, "Tread Lightly")
   hold_for(tab, 3s)
-  expect await_verdict(tab)[0] == "Plop."
-  expect tab.is_visible("Jars: 5 whole, 3 broken.") and tab.is_visible("5 whole, 3 broken")
+  expect await_verdict(tab) == [
+    "Plop.",
+    "He missed the tank. He's unhurt, but deeply offended.",
+    "Jars: 5 whole, 3 broken.",
+  ]
+  expect length_shown(tab) == "20.8 cm" and tab.is_visible("5 whole, 3 broken")
+  expect tab.texts(css(".remark")) == ["Smash! That's a jar gone."]
   tab.click("Show me how")
   expect tab.is_visible("Teacher's turn") and tab.is_visible("8 whole, 0 broken")
 }
@@ -182,8 +189,20 @@ test "saving a game keeps the stars that another tab has only just saved" {
 }
 
 test "a report that can't be read is a fresh start" {
-  tab = open_blank_tab()
-  tab.store(:local, "report", `{"best":[[0,99]]}`)
-  tab.visit("/")
-  expect tab.is_visible("1. A Weak Spot")
+  expect title(open_with(lessons: `{"best":[[0,99]]}`)) == "1. A Weak Spot"
+}
+
+test "once every lesson has a star, the page opens on the first" {
+  best = List.filled_by(12, index => "[{index},1]").join(",")
+  tab = open_with(lessons: "\{\"best\":[{best}]}")
+  expect title(tab) == "1. A Weak Spot"
+  tab.click("Lessons")
+  expect tab.is_visible("12 of 36 stars")
+}
+
+test "quiz stars that can't be read don't cost the lessons theirs" {
+  tab = open_with(lessons: `{"best":[[0,3],[1,2]]}`, quizzes: `{"best":[[0,99]]}`)
+  expect title(tab) == "3. Between the Jars"
+  tab.click("Lessons")
+  expect tab.is_visible("5 of 36 stars") and tab.is_visible("Quizzes passed: 0. Quiz stars: 0.")
 }

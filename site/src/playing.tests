@@ -1,5 +1,5 @@
 // Helpers for the page's tests.
-import test_tabs { BrowserTab, TestColor, becomes_true, css, open_tab, wait }
+import test_tabs { BrowserTab, TestColor, becomes_true, css, open_blank_tab, open_tab, wait }
 import ./quizzes/quiz { QuizNumber, quiz }
 
 // Few frames make a test quick, and the game plays the same.
@@ -7,6 +7,16 @@ pub fn open_game(address: Str = "/") -> BrowserTab {
   tab = open_tab(address)
   tab.set_frame_rate(10)
   wait(200ms)
+  tab
+}
+
+// Opens the game in a browser that has these stars saved.
+pub fn open_with(lessons: Str? = none, quizzes: Str? = none) -> BrowserTab {
+  tab = open_blank_tab()
+  tab.store(:local, "report", lessons)
+  tab.store(:local, "quizzes", quizzes)
+  tab.visit("/")
+  tab.set_frame_rate(10)
   tab
 }
 

@@ -1,21 +1,14 @@
-import test_tabs { BrowserTab, css, open_blank_tab, open_tab, wait }
+import test_tabs { css, open_tab, wait }
 import ./playing {
-  await_verdict, choose_quiz, hold_for, is_growing, length_shown, open_game, title, win_quiz,
+  await_verdict, choose_quiz, hold_for, is_growing, length_shown, open_game, open_with, title,
+  win_quiz,
 }
 
 with test_tabs
 
-fn open_with(key: Str, saved: Str) -> BrowserTab {
-  tab = open_blank_tab()
-  tab.store(:local, key, saved)
-  tab.visit("/")
-  tab.set_frame_rate(10)
-  tab
-}
-
 test "the lessons' stars are kept, and each quiz's best game is counted apart from them" {
   set_time_limit(600s)
-  tab = open_with("report", `{"best":[[0,3],[1,2]]}`)
+  tab = open_with(lessons: `{"best":[[0,3],[1,2]]}`)
   expect title(tab) == "3. Between the Jars"
   tab.click("Lessons")
   expect tab.is_visible("5 of 36 stars") and tab.is_visible("Quizzes passed: 0. Quiz stars: 0.")
@@ -48,7 +41,7 @@ test "the lessons' stars are kept, and each quiz's best game is counted apart fr
 
 test "a lesson's stars aren't given to a quiz, though one was open before it" {
   set_time_limit(120s)
-  tab = open_with("quizzes", `{"best":[[9,1]]}`)
+  tab = open_with(quizzes: `{"best":[[9,1]]}`)
   choose_quiz(tab, 10)
   tab.click("Lessons")
   tab.click(css(".syllabus button", showing: "Avalanche"))
@@ -61,7 +54,7 @@ test "a lesson's stars aren't given to a quiz, though one was open before it" {
 test "one star is a pass, and once all are passed the button is for quiz 1" {
   (passed, button) = each((998, "Pop Quiz 999"), (999, "Pop Quiz 1"))
   best = List.filled_by(passed, index => "[{index},1]").join(",")
-  tab = open_with("quizzes", "\{\"best\":[{best}]}")
+  tab = open_with(quizzes: "\{\"best\":[{best}]}")
   tab.click("Lessons")
   expect tab.is_visible("Quizzes passed: {passed}. Quiz stars: {passed}.")
   tab.click(button)

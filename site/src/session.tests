@@ -26,6 +26,18 @@ test "an address opens its quiz, Restart keeps it, and choosing a lesson takes i
   expect title(tab) == "1. A Weak Spot" and tab.address() == "/"
 }
 
+test "a number with a zero in front opens its quiz, and the address drops the zero" {
+  is_typed = each(false, true)
+  tab = open_game(address: if is_typed { "/" } else { "/?quiz=037" })
+  if is_typed {
+    tab.click("Lessons")
+    tab.type("Quiz number", " 037 ")
+    tab.click("Go")
+  }
+
+  expect title(tab) == "Pop Quiz 37" and tab.address() == "/?quiz=37"
+}
+
 test "a bad quiz in the address opens the first lesson" {
   tab = open_game(address: "/?quiz={each("0", "1000", "newt", "")}")
   expect title(tab) == "1. A Weak Spot"

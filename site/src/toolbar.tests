@@ -33,6 +33,22 @@ test "Show me plays the lesson from the start, and earns the player nothing" {
   expect not is_growing(tab) and length_shown(tab) == "10.0 cm"
 }
 
+test "Show me can be paused, and then plays on to its splash" {
+  set_time_limit(120s)
+  tab = open_game()
+  choose(tab, "Twice the Length")
+  tab.press("s")
+  expect tab.texts(css(".remark")) == ["Watch when the charm starts and stops."]
+  wait(1s)
+  tab.press("p")
+  expect tab.texts(css(".banner")) == ["Paused"]
+  wait(2s)
+  tab.press("p")
+  expect tab.texts(css(".banner")) == ["Teacher's turn"]
+  expect await_verdict(tab)[..2] == ["Splash!", "He's home, at 20.2 cm and 825 g."]
+  expect tab.texts(css(".verdict button")) == ["Your turn"]
+}
+
 test "the charm ends a demonstration with a fresh game, so nobody can take over a won one" {
   tab = open_game()
   tab.press("s")

@@ -1,5 +1,5 @@
 // Plays the built page in a real Chromium, for what a page test can't do: withhold sound until a
-// finger lifts, or restart the graphics.
+// finger lifts, take the focus from the window, or restart the graphics.
 import { spawn } from "node:child_process";
 import { once } from "node:events";
 import { mkdtemp, readFile, rm } from "node:fs/promises";

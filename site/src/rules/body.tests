@@ -23,6 +23,17 @@ test "a body lands on a tipped board whose end is just above the next row" {
   expect body.place == :shelf(1)
 }
 
+test "what falls on the rising end of a swinging board lands on it" {
+  var board = Shelf(0.0, 600.0, 400.0, 900, pivot: Pivot { x: 120.0, dips: :right, balances: 1 })
+  var body = Body { x: 40.0, y: each(330.0, 365.0, 395.0), place: :air }
+  while body.place == :air {
+    board.bear(0, 2.0)
+    body.advance([board], tank, 0)
+  }
+
+  expect body.place == :shelf(0) and body.y < 400.0 and board.is_swinging()
+}
+
 test "a long newt who falls on a gap lands astride it" {
   shelves = [Shelf(0.0, 200.0, 200.0, 500), Shelf(290.0, 800.0, 200.0, 500)]
   expect dropped(280.0, shelves, 181).place == :shelf(1)
