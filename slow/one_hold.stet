@@ -4,13 +4,12 @@ import parallel
 import /site/src/lessons/lesson { Cue }
 import /site/src/lessons/marks { mark }
 import /site/src/quizzes/quiz { QuizNumber, quiz, quiz_count }
-import /site/src/quizzes/standards { played }
 
 // This takes none of the short cuts that the search for seeds does. The longest hold takes 8 s.
 fn winning_length(number: QuizNumber) -> Int? {
   it = quiz(number)
   for length in 101..=400 {
-    if mark(played(it, [Cue { at: 0.0, length }], 68), it.par).stars() == 3 { return length }
+    if mark(it.played([Cue { at: 0.0, length }], 68), it.par).stars() == 3 { return length }
   }
 
   none

@@ -1,4 +1,5 @@
 import test_tabs { BrowserTab, TestColor, css, wait }
+import ./lessons/first_term { weak_spot }
 import ./lessons/syllabus { lessons }
 import ./playing {
   await_verdict, choose, choose_quiz, color_at, grow_by, hold_for, is_orange, length_shown,
@@ -91,7 +92,7 @@ test "the figures can be seen on a board, each kind of thing, a label and his ta
 test "every jar that's counted is drawn, and so are both of a pair" {
   set_time_limit(120s)
   tab = open_game()
-  for jar in lessons[0].start.things { expect has_writing_at(tab, jar.body.x, jar.body.y - 24.0) }
+  for jar in weak_spot().start.things { expect has_writing_at(tab, jar.body.x, jar.body.y - 24.0) }
   choose(tab, "Between the Jars")
   expect has_writing_at(tab, 327.0, 188.0) and has_writing_at(tab, 377.0, 172.0)
 }
@@ -202,7 +203,7 @@ test "labels are written at 9 CSS pixels or more, whatever a phone's size and de
     for density in [1.0, 3.0] {
       tab.resize(width, height, pixel_ratio: density)
       wait(100ms)
-      expect width_of_tank_writing(tab, lessons[0].start.tank) >= 40
+      expect width_of_tank_writing(tab, weak_spot().start.tank) >= 40
     }
   }
 }

@@ -15,10 +15,10 @@ fn has_gone_back(tab: BrowserTab) -> Bool {
 
 const too_long = "He's too long for his tank, so you'll have to restart."
 
-// Whether he's drawn with his middle here. The top is row 1.
+// Whether he's drawn with his middle here. The top is row 0.
 fn is_drawn_at(tab: BrowserTab, row: Int, x: F64) -> Bool {
   wait(100ms)
-  is_orange(color_at(tab, x, 200.0 * F64(row - 1) - 16.0))
+  is_orange(color_at(tab, x, 200.0 * F64(row) - 16.0))
 }
 
 // Plays A Weak Spot for 6 s, by when he has landed twice.
@@ -36,13 +36,13 @@ test "after a slip in A Long Stride, he goes back a shelf and earns three stars"
   expect await_verdict(tab)[0] == "Plop." and length_shown(tab) == "13.0 cm"
   tab.click(css(".verdict button", text: "Back"))
   wait(2s)
-  expect has_gone_back(tab) and is_drawn_at(tab, 2, 190.0)
+  expect has_gone_back(tab) and is_drawn_at(tab, 1, 190.0)
   expect tab.count(css(".stage li", showing: "Board")) == 0
 
   tab.click("Resume")
   expect await_verdict(tab)[0] == "Plop."
   tab.press("b")
-  expect has_gone_back(tab) and is_drawn_at(tab, 2, 190.0)
+  expect has_gone_back(tab) and is_drawn_at(tab, 1, 190.0)
   tab.click("Resume")
   grow_by(tab, 54, 700ms)
   expect await_verdict(tab)[..2] == ["Splash!", "He's home, at 18.4 cm and 623 g."]
@@ -60,16 +60,16 @@ test "each press goes back one more landing, by the key or the button, and on th
   tab = open_game()
   land_twice(tab)
   tab.press("b")
-  expect has_gone_back(tab) and is_drawn_at(tab, 3, 660.0)
+  expect has_gone_back(tab) and is_drawn_at(tab, 2, 660.0)
   tab.press("l")
   tab.press("b")
-  expect has_gone_back(tab) and is_drawn_at(tab, 2, 415.0) and not is_drawn_at(tab, 3, 660.0)
+  expect has_gone_back(tab) and is_drawn_at(tab, 1, 415.0) and not is_drawn_at(tab, 2, 660.0)
   tab.click("Resume")
   wait(3s)
   tab.click("Back")
-  expect is_drawn_at(tab, 3, 660.0)
+  expect is_drawn_at(tab, 2, 660.0)
   tab.press("enter")
-  expect is_drawn_at(tab, 2, 415.0)
+  expect is_drawn_at(tab, 1, 415.0)
 
   // The focus is still on Back when the splash disables it, and the keys go on working.
   tab.press("p")
@@ -88,7 +88,7 @@ test "choosing a quiz forgets the landings, and Back stays in that quiz" {
   wait(5s)
   for _ in 0..2 {
     tab.press("b")
-    expect has_gone_back(tab) and is_drawn_at(tab, 1, quiz(21).start.walker.body.x)
+    expect has_gone_back(tab) and is_drawn_at(tab, 0, quiz(21).start.walker.body.x)
     expect title(tab) == "Pop Quiz 21" and tab.address() == "/?quiz=21"
     expect tab.texts(css(".stage li")) == labels
   }

@@ -9,7 +9,7 @@ import /site/src/quizzes/draft { Draft, draft }
 import /site/src/quizzes/quiz { quiz_count }
 import /site/src/quizzes/review { review }
 import /site/src/quizzes/standards {
-  Grade, fault_in, grade_of, is_won_by_one_hold, is_won_when_off, played,
+  Grade, fault_in, grade_of, is_won_by_one_hold, is_won_when_off,
 }
 import /site/src/quizzes/step { Step }
 import /site/src/rules/cupboard { Cupboard }
@@ -58,7 +58,7 @@ fn adds_variety(next: Draft, chosen: [Draft]) -> Bool {
 
 fn needs_every_hold(quiz: Lesson) -> Bool {
   quiz.solution.all(left_out => {
-    mark(played(quiz, quiz.solution.filter(cue => cue != left_out), 60), quiz.par).stars() < 3
+    mark(quiz.played(quiz.solution.filter(cue => cue != left_out), 60), quiz.par).stars() < 3
   })
 }
 

@@ -1,11 +1,12 @@
 import random
-import ../lessons/attempt { Attempt }
+import ../lessons/games { attempt_after }
 import ../lessons/labels { labels_of }
 import ../lessons/lesson { Cue, Lesson, calls_for_charm }
 import ../lessons/marks { mark }
+import ../lessons/second_term { avalanche, final_exam, soft_landing }
 import ../lessons/syllabus { lessons }
 import ../quizzes/quiz { quiz, quiz_count }
-import ../rules/measures { Length }
+import ../rules/space { tick_seconds }
 import ./camera { Camera }
 
 // A letter is `breadth` times as wide as its font is high. In Arial, that's about 0.46.
@@ -98,24 +99,24 @@ test "in a desktop window, every label keeps its size and place" {
 
 test "a picture of one pixel still has a plate for each label" {
   // There are seven labels, the iron's weight and his tag.
-  expect plates_of(lessons[11].start, Camera.fitting(1.0, 1.0).least_font(3.0), 0.46).size == 9
+  expect plates_of(final_exam().start, Camera.fitting(1.0, 1.0).least_font(3.0), 0.46).size == 9
 }
 
 // The grams, the place and the font of each weight that has a plate as a lesson starts.
-fn enlarged(lesson: Int, least_font: F64) -> List<(Int, F64, F64, F64)> {
-  weight_plates(lessons[lesson].start, [], least_font, (text, font) => F64(text.size) * font * 0.5)
+fn enlarged(lesson: Lesson, least_font: F64) -> List<(Int, F64, F64, F64)> {
+  weight_plates(lesson.start, [], least_font, (text, font) => F64(text.size) * font * 0.5)
     .map(it => (Int(it.thing.grams), it.plate.x, it.plate.y, it.plate.font))
 }
 
 test "on a phone, what he could bump into has its weight on a plate, unless it's a pair" {
-  expect enlarged(8, 44.0) == [(400, 225.0, -17.0, 44.0), (350, 570.0, -17.0, 44.0)]
-  expect enlarged(11, 44.0) == [(900, 300.0, 583.0, 44.0)]
-  expect enlarged(9, 44.0).is_empty()
+  expect enlarged(soft_landing(), 44.0) == [(400, 225.0, -17.0, 44.0), (350, 570.0, -17.0, 44.0)]
+  expect enlarged(final_exam(), 44.0) == [(900, 300.0, 583.0, 44.0)]
+  expect enlarged(avalanche(), 44.0).is_empty()
 }
 
 test "a weight that's painted large enough has no plate" {
-  expect enlarged(8, 15.0).is_empty() and enlarged(11, 19.0).is_empty()
-  expect enlarged(8, 16.0) == [(350, 570.0, -17.0, 16.0)]
+  expect enlarged(soft_landing(), 15.0).is_empty() and enlarged(final_exam(), 19.0).is_empty()
+  expect enlarged(soft_landing(), 16.0) == [(350, 570.0, -17.0, 16.0)]
 }
 
 test "on a small phone, each quiz's labels and weights stay apart all through its solution" {
@@ -152,26 +153,16 @@ fn desktop_plate(game: Cupboard, text: Str) -> Plate {
   plates_for(labels, Camera.fitting(1280.0, 800.0).least_font(1.0), 0.46)[index]
 }
 
-// A quiz as it is 30 s after its start, with one hold.
-fn after_one_hold(number: Int, at: F64, length: Length) -> Attempt {
-  var attempt = Attempt(quiz(number))
-  for _ in 0..3600 {
-    _ = attempt.advance(1.0 / 120.0, calls_for_charm([Cue { at, length }], attempt.game))
-  }
-
-  attempt
-}
-
 test "on a desktop, a pair that he has shoved onto a board doesn't hide that board's label" {
   (number, at, length, board, pair) =
     each((197, 2.6, 192, "700 of 1,420 g", "fits 19 cm"), (993, 0.8, 172, "910 g", "fits 17 cm"))
-  game = after_one_hold(number, at, length).game
+  game = attempt_after(quiz(number), 30.0, [Cue { at, length }]).game
   (gold, blue) = (desktop_plate(game, board), desktop_plate(game, pair))
   expect are_apart(gold, blue) and is_in_view(gold) and is_in_view(blue)
 }
 
 test "in quiz 197 another label stays put meanwhile, and two more taps earn three stars" {
-  var attempt = after_one_hold(197, 2.6, 192)
+  var attempt = attempt_after(quiz(197), 30.0, [Cue { at: 2.6, length: 192 }])
   expect desktop_plate(attempt.game, "100 of 240 g")
     == desktop_plate(quiz(197).start, "100 of 240 g")
   for _ in 0..2 { attempt.tap() }
@@ -180,7 +171,7 @@ test "in quiz 197 another label stays put meanwhile, and two more taps earn thre
 }
 
 test "on a desktop, a pair's label doesn't hide that of oak that's overloaded after Back" {
-  var attempt = after_one_hold(21, 2.0, 400)
+  var attempt = attempt_after(quiz(21), 30.0, [Cue { at: 2.0, length: 400 }])
   expect attempt.go_back()
   game = attempt.game
   expect are_apart(desktop_plate(game, "7,190 of 5,000 g"), desktop_plate(game, "fits 23 cm"))
@@ -205,11 +196,8 @@ fn expect_room_for_all(labels: [Label], least_font: F64, breadth: F64) {
 
 // The player follows the solution for a while, and then holds, lets go and goes back at random.
 fn expect_room_all_through(lesson: Lesson, seed: Int) {
-  var attempt = Attempt(lesson), dice = random.new(u64(seed)), is_held = false
-  for _ in 0..dice.below(3600) {
-    _ = attempt.advance(1.0 / 120.0, calls_for_charm(lesson.solution, attempt.game))
-  }
-
+  var dice = random.new(u64(seed)), is_held = false
+  var attempt = attempt_after(lesson, F64(dice.below(3600)) * tick_seconds, lesson.solution)
   for _ in 0..60 {
     if dice.below(if is_held { 3 } else { 8 }) == 0 { is_held = not is_held }
     if dice.below(20) == 0 { _ = attempt.go_back() }

@@ -1,13 +1,18 @@
 import ../quizzes/quiz { QuizNumber, quiz }
 import ../rules/fittings { Fittings }
-import ../rules/measures { Length }
 import ../rules/thing { Tally }
+import ./first_term { long_stride, pick_your_moment, tipping_point, twice_the_length, weak_spot }
+import ./games {
+  LessonIndex, LessonSeconds, QuizSeconds, attempt_after, attempt_from, pass_ticks, play_until,
+  tick,
+}
 import ./labels { labels_of }
 import ./marks { mark }
+import ./second_term { avalanche, dead_weight, final_exam, soft_landing, tread_lightly }
 import ./syllabus { lessons }
 
 test "the game plays the same at any frame rate" {
-  var steady = Attempt(lessons[0]), choppy = Attempt(lessons[0])
+  var steady = Attempt(weak_spot()), choppy = Attempt(weak_spot())
   frames = each(30, 144, 1000)
   _ = steady.advance(3.004, true)
   for _ in 0..frames { _ = choppy.advance(3.004 / F64(frames), true) }
@@ -15,7 +20,7 @@ test "the game plays the same at any frame rate" {
 }
 
 test "a tap between two frames still adds a millimeter" {
-  var attempt = Attempt(lessons[0])
+  var attempt = Attempt(weak_spot())
   attempt.tap()
   _ = attempt.advance(0.001, false)
   _ = attempt.advance(1.0, false)
@@ -26,18 +31,13 @@ test "a tap between two frames still adds a millimeter" {
 type TapTicks = Int where 0 <= it <= 24
 type RestTicks = Int where 0 <= it <= 3
 
-fn pass_ticks(edit attempt: Attempt, ticks: Int, is_held: Bool) {
-  for _ in 0..ticks { _ = attempt.advance(tick_seconds, is_held) }
-}
-
 test "each tap adds just one millimeter, whatever press came before it" (
   first_hold: u8,
   taps: List<(RestTicks, TapTicks)>,
 ) {
   var room = Fittings()
   room.plank(0, 0.0, 800.0, 7000)
-  start = room.finish(400.0, :right, lessons[0].start.tank)
-  var attempt = Attempt(Lesson { ..lessons[0], start })
+  var attempt = attempt_from(room.finish(400.0, :right, weak_spot().start.tank))
   pass_ticks(edit attempt, first_hold, true)
   length = copy attempt.game.newt.length
   for (rested, held) in taps {
@@ -52,27 +52,10 @@ test "each tap adds just one millimeter, whatever press came before it" (
 
 const stuck = "Stuck? He can't shrink, but you can restart."
 
-// Plays on until the game is that many seconds old, and returns each new remark.
-fn play_until(edit attempt: Attempt, seconds: Int, cues: [Cue]) -> List<Text> {
-  var heard = List<Text>()
-  while attempt.game.ticks < seconds * 120 {
-    previous = copy attempt.remark
-    _ = attempt.tick(calls_for_charm(cues, attempt.game))
-    if attempt.remark != previous { heard.push(attempt.remark) }
-  }
-
-  heard
-}
-
-// Each new remark in a game in which he's grown to `length` straight away.
-fn remarks(lesson: Int, length: Length, seconds: Int) -> List<Text> {
-  var attempt = Attempt(lessons[lesson])
-  play_until(edit attempt, seconds, [Cue { at: 0.0, length }])
-}
-
 test "each crack in the avalanche is explained by the load that had built up" {
   // He's 633.2 g, and the things that he brings down are 400, 500 and 600 g.
-  expect remarks(9, 185, 10) == [
+  var attempt = Attempt(avalanche())
+  expect play_until(edit attempt, 10.0, [Cue { at: 0.0, length: 185 }]) == [
     "Crack! That was 1,034 g on a board marked 600 g.",
     "Crack! That was 1,534 g on a board marked 1,200 g.",
     "Crack! That was 2,134 g on a board marked 2,100 g.",
@@ -81,70 +64,72 @@ test "each crack in the avalanche is explained by the load that had built up" {
 }
 
 test "a player who has overgrown him is told why, and then what to do" {
-  expect remarks(1, 231, 40)[1..] == [
+  var attempt = Attempt(twice_the_length())
+  expect play_until(edit attempt, 40.0, [Cue { at: 0.0, length: 231 }])[1..] == [
     "At 23.1 cm, he steps over a gap that fits 23 cm.",
     "Stuck? He can't shrink, but you can restart.",
   ]
 }
 
 test "pacing by an iron that he could grow to push isn't called being stuck" {
-  expect remarks(7, 100, 40) == ["To push that, he has to weigh more than 500 g."]
+  var attempt = Attempt(dead_weight())
+  expect play_until(edit attempt, 40.0, []) == ["To push that, he has to weigh more than 500 g."]
 }
 
 test "in Dead Weight, a player who takes their time isn't told to restart" {
-  var attempt = Attempt(lessons[7])
+  var attempt = Attempt(dead_weight())
   cues = [Cue { at: 0.2, length: 174 }, Cue { at: 35.0, length: 193 }]
-  expect not play_until(edit attempt, 60, cues).has(stuck)
-  expect mark(attempt.game, lessons[7].par).stars() == 3
+  expect not play_until(edit attempt, 60.0, cues).has(stuck)
+  expect mark(attempt.game, dead_weight().par).stars() == 3
 }
 
 test "in The Final Exam, nothing hides what he has to weigh to push the iron" {
-  var attempt = Attempt(lessons[11])
+  var attempt = Attempt(final_exam())
   cues = [Cue { at: 0.8, length: 135 }, Cue { at: 9.0, length: 186 }, Cue { at: 30.0, length: 225 }]
-  expect not play_until(edit attempt, 29, cues).has(stuck)
+  expect not play_until(edit attempt, 29.0, cues).has(stuck)
   expect attempt.remark == "To push that, he has to weigh more than 900 g."
-  expect not play_until(edit attempt, 60, cues).has(stuck)
-  expect mark(attempt.game, lessons[11].par).stars() == 3
+  expect not play_until(edit attempt, 60.0, cues).has(stuck)
+  expect mark(attempt.game, final_exam().par).stars() == 3
 }
 
 test "in Soft Landing, he's called stuck on top once there's nothing left to push" {
-  var attempt = Attempt(lessons[8])
-  _ = play_until(edit attempt, 25, [Cue { at: 0.0, length: 208 }])
+  var attempt = attempt_after(soft_landing(), 25.0, [Cue { at: 0.0, length: 208 }])
   expect attempt.remark == stuck and attempt.game.walker.body.y == 0.0
 
   // He goes on stepping over the gaps, which would otherwise be remarked on.
-  expect play_until(edit attempt, 60, []).is_empty()
+  expect play_until(edit attempt, 60.0, []).is_empty()
 }
 
 test "in Pick Your Moment, he's told what the iron takes, and then that he's stuck behind it" {
-  var attempt = Attempt(lessons[4])
+  var attempt = Attempt(pick_your_moment())
   cues = [Cue { at: 0.0, length: 181 }, Cue { at: each(4.65, 8.25), length: 182 }]
-  expect play_until(edit attempt, 15, cues)[1..]
+  expect play_until(edit attempt, 15.0, cues)[1..]
     == ["To push that, he has to weigh more than 3,000 g.", stuck]
 }
 
 test "he's never called stuck in a lesson that's left alone" {
-  expect not remarks(each(0..lessons.size), 100, 60).has(stuck)
+  var attempt = Attempt(lessons[each(0..lessons.size)])
+  expect not play_until(edit attempt, 60.0, []).has(stuck)
 }
 
 test "in Twice the Length, a tap every two seconds keeps him from being called stuck" {
-  expect remarks(1, 240, 16).last() == stuck
+  expect attempt_after(twice_the_length(), 16.0, [Cue { at: 0.0, length: 240 }]).remark == stuck
 
-  var attempt = Attempt(lessons[1]), cues: List<Cue> = [Cue { at: 0.0, length: 240 }]
+  var attempt = Attempt(twice_the_length()), cues: List<Cue> = [Cue { at: 0.0, length: 240 }]
   for tap in 0..15 {
     cues.push(Cue { at: 6.0 + 2.0 * F64(tap), length: 241 + tap })
   }
 
-  expect not play_until(edit attempt, 36, cues).has(stuck)
+  expect not play_until(edit attempt, 36.0, cues).has(stuck)
   expect attempt.game.newt.length == 255
 }
 
 test "once he's been called stuck, a tap lets other remarks through for three more turns" {
-  var attempt = Attempt(lessons[1])
-  expect play_until(edit attempt, 16, [Cue { at: 0.0, length: 240 }]).last() == stuck
-  expect play_until(edit attempt, 26, [Cue { at: 16.0, length: 241 }])
+  var attempt = Attempt(twice_the_length())
+  expect play_until(edit attempt, 16.0, [Cue { at: 0.0, length: 240 }]).last() == stuck
+  expect play_until(edit attempt, 26.0, [Cue { at: 16.0, length: 241 }])
     == ["At 24.1 cm, he steps over a gap that fits 23 cm."]
-  expect play_until(edit attempt, 32, []) == [stuck]
+  expect play_until(edit attempt, 32.0, []) == [stuck]
 }
 
 test "a fall starts the count of his turns afresh" {
@@ -152,25 +137,24 @@ test "a fall starts the count of his turns afresh" {
   var room = Fittings()
   room.oak(0, 400.0, 800.0)
   room.oak(1, 0.0, 800.0)
-  start = room.finish(600.0, :right, lessons[0].start.tank)
-  var attempt = Attempt { game: start, start }, turns = 0
+  var attempt = attempt_from(room.finish(600.0, :right, weak_spot().start.tank)), turns = 0
   while turns < 4 {
     expect attempt.remark != stuck
-    turns += attempt.tick(false).count(event => event is :turned(_))
+    turns += tick(edit attempt, false).count(event => event is :turned(_))
   }
 
   expect attempt.remark == stuck
 }
 
 test "each jar that breaks is heard once, though its pieces fall again" {
-  var attempt = Attempt(lessons[6])
+  var attempt = Attempt(tread_lightly())
   events = attempt.advance(30.0, true)
   expect events.count(event => event is :smashed(_, _)) == 3 and attempt.game.jars().broken == 3
   expect attempt.recent.is_empty()
 }
 
 test "in Soft Landing's demonstration, each board tips once and the cushion catches the jar" {
-  var attempt = Attempt.demonstration(lessons[8])
+  var attempt = Attempt.demonstration(soft_landing())
   events = attempt.advance(40.0, false)
   told = events.filter(event => event is :tipped | :cushioned | :smashed(_, _))
   expect told.filter_map(event => event.remark(attempt.game))
@@ -185,7 +169,7 @@ test "each lesson's demonstration plays a game that's worth three stars" {
 }
 
 test "time goes on after the splash, so that he sinks and swims" {
-  var attempt = Attempt.demonstration(lessons[9])
+  var attempt = Attempt.demonstration(avalanche())
   _ = attempt.advance(20.004, false)
   expect attempt.game.ending() == :splash and attempt.game.ticks == 2400
 }
@@ -219,13 +203,10 @@ fn is_still(start: Cupboard) -> Bool {
 
 // A player follows the solution for some seconds, and then makes presses of their own. Each is a
 // wait and then a hold.
-type LessonIndex = Int where 0 <= it < 12
-type SecondsFollowed = Int where 0 <= it <= 18
 type Presses = List<(u8, u8)> where it.size <= 3
 
 fn astray(lesson: Lesson, followed: Int, presses: Presses) -> Cupboard {
-  var game = copy lesson.start
-  while game.ticks < followed * 120 { game.tick(calls_for_charm(lesson.solution, game)) }
+  var game = lesson.played(lesson.solution, followed)
   for (waited, held) in presses {
     for _ in 0..Int(waited) * 4 { game.tick(false) }
     for _ in 0..Int(held) * 2 { game.tick(true) }
@@ -236,15 +217,12 @@ fn astray(lesson: Lesson, followed: Int, presses: Presses) -> Cupboard {
 
 test "in any game of the lessons, he's called stuck from his third turn, just when he's stranded" (
   index: LessonIndex,
-  followed: SecondsFollowed,
+  followed: LessonSeconds,
   presses: Presses,
 ) {
   set_time_limit(240s)
   expect_stuck_just_when_stranded(astray(lessons[index], followed, presses))
 }
-
-// A quiz takes longer than a lesson.
-type QuizSeconds = Int where 0 <= it <= 30
 
 test "in any game of a quiz, he's called stuck from his third turn, just when he's stranded" (
   number: QuizNumber,
@@ -258,10 +236,10 @@ test "in any game of a quiz, he's called stuck from his third turn, just when he
 }
 
 fn expect_stuck_just_when_stranded(game: Cupboard) {
-  var attempt = Attempt { game, start: game }, turns = 0
+  var attempt = attempt_from(game), turns = 0
   var is_due = false
   while turns < 4 and attempt.game.ending() is none {
-    has_turned = attempt.tick(false).any(event => event is :turned(_))
+    has_turned = tick(edit attempt, false).any(event => event is :turned(_))
     turns = if attempt.game.walker.body.place == :air { 0 } else { turns + Int(has_turned) }
     if has_turned and turns >= 3 and not is_due {
       is_due = is_still(attempt.game) and is_stranded(attempt.game)
@@ -273,7 +251,7 @@ fn expect_stuck_just_when_stranded(game: Cupboard) {
 
 test "no game of the lessons ends in a splash once he's been called stuck" (
   index: LessonIndex,
-  followed: SecondsFollowed,
+  followed: LessonSeconds,
   presses: Presses,
   waited: u8,
 ) {
@@ -299,7 +277,7 @@ test "no quiz ends in a splash once he's been called stuck, after a hold that wa
 
 // Leaves him for some ticks. If he's called stuck by then, this expects that no splash can follow.
 fn is_called_stuck_and_lost(game: Cupboard, ticks: Int) -> Bool {
-  var attempt = Attempt { game, start: game }
+  var attempt = attempt_from(game)
   pass_ticks(edit attempt, ticks, false)
   if attempt.remark != stuck { return false }
 
@@ -319,73 +297,63 @@ fn is_called_stuck_and_lost(game: Cupboard, ticks: Int) -> Bool {
 const back = "Back he goes. Resume when you're ready."
 const too_long = "He's too long for his tank, so you'll have to restart."
 
-// Grows him to `length` from `at` seconds on, and stops when the game is `seconds` old.
-fn grown(lesson: Int, at: F64, length: Length, seconds: F64) -> Attempt {
-  var attempt = Attempt(lessons[lesson])
-  while F64(attempt.game.ticks) * tick_seconds < seconds {
-    _ = attempt.tick(calls_for_charm([Cue { at, length }], attempt.game))
-  }
-
-  attempt
-}
-
 // Leaves him alone, and returns how many seconds passed, to a tenth.
 fn seconds_until(edit attempt: Attempt, is_done: fn(Attempt) -> Bool) -> Text {
   var ticks = 0
   while not is_done(attempt) and ticks < 7200 {
-    _ = attempt.tick(false)
+    _ = tick(edit attempt, false)
     ticks += 1
   }
 
   (F64(ticks) * tick_seconds).to_fixed(1)
 }
 
-// Whether he's on this row, counting the top as 1, and within 5 mm of x.
+// Whether he's on this row, counting the top as 0, and within 5 mm of x.
 fn is_at(attempt: Attempt, row: Int, x: F64) -> Bool {
   body = attempt.game.walker.body
-  body.place is :shelf(_) and body.y == 200.0 * F64(row - 1) and body.x.is_near(x, 5.0)
+  body.place is :shelf(_) and body.y == 200.0 * F64(row) and body.x.is_near(x, 5.0)
 }
 
 test "in A Long Stride, Back from the floor lets him try the gap again, as often as he likes" {
-  var attempt = grown(5, 0.8, 130, 10.0)
+  var attempt = attempt_after(long_stride(), 10.0, [Cue { at: 0.8, length: 130 }])
   for _ in 0..3 {
     expect attempt.game.ending() == :missed
     expect attempt.go_back()
-    expect is_at(attempt, 2, 190.0) and attempt.game.walker.facing == :left
+    expect is_at(attempt, 1, 190.0) and attempt.game.walker.facing == :left
     expect attempt.game.shelves[0].is_broken and attempt.remark == back
     expect seconds_until(edit attempt, it => it.game.walker.body.place == :floor) == "4.0"
   }
 
   expect attempt.go_back()
   pass_ticks(edit attempt, 84, false)
-  while attempt.game.newt.length < 184 { _ = attempt.tick(true) }
+  while attempt.game.newt.length < 184 { _ = tick(edit attempt, true) }
   pass_ticks(edit attempt, 1200, false)
-  expect mark(attempt.game, lessons[5].par).stars() == 3 and not attempt.can_go_back()
+  expect mark(attempt.game, long_stride().par).stars() == 3 and not attempt.can_go_back()
 }
 
 test "in A Weak Spot, a second Back goes to the landing before" {
-  var attempt = grown(0, 1.0, 147, 6.0)
+  var attempt = attempt_after(weak_spot(), 6.0, [Cue { at: 1.0, length: 147 }])
   expect attempt.go_back()
-  expect is_at(attempt, 3, 660.0)
+  expect is_at(attempt, 2, 660.0)
   expect attempt.go_back()
-  expect is_at(attempt, 2, 415.0)
+  expect is_at(attempt, 1, 415.0)
   expect seconds_until(edit attempt, it => it.game.ending() is not none) == "5.3"
-  expect mark(attempt.game, lessons[0].par).stars() == 3
+  expect mark(attempt.game, weak_spot().par).stars() == 3
 }
 
 test "in Avalanche, Back restores the boards with their loads, and they crack again" {
-  var attempt = grown(9, 0.3, 185, 5.4)
+  var attempt = attempt_after(avalanche(), 5.4, [Cue { at: 0.3, length: 185 }])
   expect attempt.game.walker.body.place == :air and not attempt.recent.is_empty()
   for _ in 0..3 { expect attempt.go_back() }
   expect attempt.game.walker.body.y == 200.0 and attempt.recent.is_empty()
   expect labels_of(attempt.game).map(it => it.text)[..3]
     == ["1,534 of 1,200 g", "600 of 2,100 g", "0 of 1,900 g"]
   expect attempt.advance(10.0, false).count(event => event is :cracked(_, _)) == 3
-  expect mark(attempt.game, lessons[9].par).stars() == 3
+  expect mark(attempt.game, avalanche().par).stars() == 3
 }
 
 test "in Tipping Point, Back starts the count of his turns afresh" {
-  var attempt = grown(3, 0.0, 230, 19.0)
+  var attempt = attempt_after(tipping_point(), 19.0, [Cue { at: 0.0, length: 230 }])
   expect attempt.remark == stuck
   expect attempt.go_back()
   expect attempt.remark == back and attempt.game.walker.body.y == 600.0
@@ -393,30 +361,30 @@ test "in Tipping Point, Back starts the count of his turns afresh" {
 }
 
 test "walking from board to board isn't a landing, so Back goes to where he started" {
-  var attempt = grown(0, 0.0, 100, 5.0)
+  var attempt = attempt_after(weak_spot(), 5.0, [])
   for _ in 0..2 {
     expect attempt.go_back()
-    expect attempt.game == lessons[0].start
+    expect attempt.game == weak_spot().start
   }
 }
 
 test "nor is striding over a gap a landing, so Back goes to where he came down on that row" {
-  var attempt = Attempt(lessons[1])
-  expect play_until(edit attempt, 16, [Cue { at: 0.0, length: 231 }])
+  var attempt = Attempt(twice_the_length())
+  expect play_until(edit attempt, 16.0, [Cue { at: 0.0, length: 231 }])
     .has("At 23.1 cm, he steps over a gap that fits 23 cm.")
   expect attempt.go_back() and attempt.game.walker.body.y == 200.0
-  expect attempt.go_back() and attempt.game.walker == lessons[1].start.walker
+  expect attempt.go_back() and attempt.game.walker == twice_the_length().start.walker
 }
 
 test "a first Back in the very tick of a landing stays at that landing" {
-  var attempt = grown(0, 1.0, 147, 2.6)
+  var attempt = attempt_after(weak_spot(), 2.6, [Cue { at: 1.0, length: 147 }])
   _ = seconds_until(edit attempt, it => it.game.walker.body.y == 200.0)
   expect attempt.go_back()
-  expect is_at(attempt, 2, 415.0)
+  expect is_at(attempt, 1, 415.0)
 }
 
 test "a newt who has grown since he landed keeps his length, even if it wedged him" {
-  var attempt = Attempt(lessons[0])
+  var attempt = Attempt(weak_spot())
   _ = attempt.advance(20.0, true)
   length = copy attempt.game.newt.length
   expect attempt.game.ending() == :wedged
@@ -425,28 +393,28 @@ test "a newt who has grown since he landed keeps his length, even if it wedged h
     expect attempt.game.newt.length == length and not attempt.game.newt.is_growing()
   }
 
-  expect attempt.game.walker == lessons[0].start.walker
+  expect attempt.game.walker == weak_spot().start.walker
 }
 
 test "the remark that he's too long stays as he walks, until something else is remarked on" {
-  var attempt = grown(6, 0.0, 281, 12.0)
+  var attempt = attempt_after(tread_lightly(), 12.0, [Cue { at: 0.0, length: 281 }])
   for _ in 0..5 { expect attempt.go_back() }
   pass_ticks(edit attempt, 12, false)
   expect attempt.remark == too_long
-  expect play_until(edit attempt, 30, [])[0].starts_with("Crack!")
+  expect play_until(edit attempt, 30.0, [])[0].starts_with("Crack!")
 }
 
 test "the remark to resume gives way even to a tap that makes him too long" {
-  var attempt = grown(6, 0.0, 280, 12.0)
+  var attempt = attempt_after(tread_lightly(), 12.0, [Cue { at: 0.0, length: 280 }])
   for _ in 0..5 { expect attempt.go_back() }
   expect attempt.remark == back
   attempt.tap()
   pass_ticks(edit attempt, 1, false)
-  expect attempt.game.newt.length == 281 and attempt.remark == Attempt(lessons[6]).remark
+  expect attempt.game.newt.length == 281 and attempt.remark == Attempt(tread_lightly()).remark
 }
 
 test "a jar that has broken since the landing is whole again, and is counted once" {
-  var attempt = Attempt(lessons[6])
+  var attempt = Attempt(tread_lightly())
   _ = attempt.advance(30.0, true)
   expect attempt.game.jars() == Tally { whole: 5, broken: 3 }
   for _ in 0..5 { expect attempt.go_back() }
@@ -454,7 +422,7 @@ test "a jar that has broken since the landing is whole again, and is counted onc
 }
 
 test "Back drops a tap that hadn't been spent" {
-  var attempt = Attempt(lessons[0])
+  var attempt = Attempt(weak_spot())
   attempt.tap()
   expect attempt.go_back()
   _ = attempt.advance(1.0, false)
@@ -483,7 +451,7 @@ fn Film.wind_back(edit self) {
 fn film_tick(edit attempt: Attempt, edit film: Film, is_charmed: Bool) {
   var plain = copy attempt.game
   plain.tick(is_charmed)
-  _ = attempt.tick(is_charmed)
+  _ = tick(edit attempt, is_charmed)
   expect attempt.game == plain and attempt.remark != back
   film.frames.push(plain)
   film.is_wound_back = false
@@ -519,7 +487,7 @@ fn expect_back_matches_film(lesson: Lesson, followed: Int, moves: Moves) {
 
 test "in any game of the lessons, Back goes where a film of the game would be wound back to" (
   index: LessonIndex,
-  followed: SecondsFollowed,
+  followed: LessonSeconds,
   moves: Moves,
 ) {
   set_time_limit(240s)

@@ -1,17 +1,11 @@
 import ../rules/body { Tank }
 import ../rules/fittings { Fittings }
 import ../rules/shelf { Pivot }
-import ./lesson { calls_for_charm }
-import ./syllabus { lessons }
-
-fn labels_after(lesson: Int, seconds: Int) -> List<Label> {
-  var game = copy lessons[lesson].start
-  for _ in 0..seconds * 120 { game.tick(calls_for_charm(lessons[lesson].solution, game)) }
-  labels_of(game)
-}
+import ./first_term { long_stride, tipping_point }
+import ./second_term { counterweight, final_exam }
 
 test "every limit in the final exam is labeled, from the top down" {
-  expect labels_after(11, 0).map(label => "{label.subject}: {label.text}") == [
+  expect labels_of(final_exam().start).map(label => "{label.subject}: {label.text}") == [
     "Blue board: tips at 180 g",
     "Board: 0 of 450 g",
     "Pair of jars: fits 14.5 cm",
@@ -24,18 +18,20 @@ test "every limit in the final exam is labeled, from the top down" {
 
 test "an opening's label knows when he has outgrown it" {
   // He's 18.4 cm by then.
-  expect labels_after(5, 6).map(label => (label.text, label.limit == :length(true)))
+  game = long_stride().played(long_stride().solution, 6)
+  expect labels_of(game).map(label => (label.text, label.limit == :length(true)))
     == [("fits 18 cm", true), ("fits 21 cm", false), ("fits 30 cm", false)]
 }
 
 test "an iron behind the pivot raises the weight that a board tips at" {
   // The 600 g iron lands 155 mm behind the pivot of a 195 mm arm, so it counts for 477 g.
-  expect labels_after(10, 0).any(label => label.text == "tips at 100 g")
-  expect labels_after(10, 6).any(label => label.text == "tips at 577 g")
+  expect labels_of(counterweight().start).any(label => label.text == "tips at 100 g")
+  game = counterweight().played(counterweight().solution, 6)
+  expect labels_of(game).any(label => label.text == "tips at 577 g")
 }
 
 test "a board on top tips once his tag reads the weight on its label" {
-  var game = copy lessons[each(3, 11)].start
+  var game = each(tipping_point(), final_exam()).start
   grams = game.shelves[1].pivot?.balances else panic("the second board should tip")
   for _ in 0..2400 { game.tick(shown_grams(game.newt.weight()) < grams) }
   expect game.shelves[1].is_tipped()
@@ -76,7 +72,7 @@ test "oak has a label from three quarters of its strength until it breaks" {
 
 test "each label in the final exam hangs under what it's about" {
   // The first is near the end that dips, which is at 240. The others are under the middle.
-  expect labels_after(11, 0).map(label => (label.x, label.y)) == [
+  expect labels_of(final_exam().start).map(label => (label.x, label.y)) == [
     (328.0, 46.0), (680.0, 232.0), (440.0, 248.0), (310.0, 432.0), (475.0, 476.0), (370.0, 832.0),
     (330.0, 1150.0),
   ]

@@ -1,6 +1,6 @@
 import ../rules/cupboard { Cupboard }
 import ../rules/measures { Length }
-import ../rules/space { tick_seconds }
+import ../rules/space { tick_seconds, ticks_per_second }
 
 // From `at` seconds into the game, hold the charm until he's this long.
 pub data Cue { at: F64, length: Length }
@@ -10,4 +10,14 @@ pub data Lesson { title: Text, brief: Text, par: Length, solution: List<Cue>, st
 
 pub fn calls_for_charm(cues: [Cue], game: Cupboard) -> Bool {
   cues.any(cue => F64(game.ticks) * tick_seconds >= cue.at and game.newt.length < cue.length)
+}
+
+// Follows the cues until the game ends, or is that many seconds old.
+pub fn Lesson.played(self, cues: [Cue], seconds: Int) -> Cupboard {
+  var game = copy @start
+  while game.ending() is none and game.ticks < seconds * ticks_per_second {
+    game.tick(calls_for_charm(cues, game))
+  }
+
+  game
 }

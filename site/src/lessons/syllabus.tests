@@ -1,40 +1,42 @@
-import ../rules/cupboard { Cupboard }
-import ./lesson { Cue, calls_for_charm }
+import ./games { LessonIndex }
+import ./lesson { Cue }
 import ./marks { mark }
 
-// Plays until the game ends, or for a minute.
-fn played(lesson: Lesson, cues: [Cue]) -> Cupboard {
-  var game = copy lesson.start
-  while game.ending() is none and game.ticks < 7200 { game.tick(calls_for_charm(cues, game)) }
-  game
+// Saved stars go by these places, and other tests call a lesson by its name.
+test "the lessons keep their order" {
+  expect lessons.map(lesson => lesson.title) == [
+    "A Weak Spot", "Twice the Length", "Between the Jars", "Tipping Point", "Pick Your Moment",
+    "A Long Stride", "Tread Lightly", "Dead Weight", "Soft Landing", "Avalanche", "Counterweight",
+    "The Final Exam",
+  ]
 }
 
 test "each solution gets him home within par, with every jar whole, even if it's a little off" {
   lesson = lessons[each(0..lessons.size)]
   lateness = each(-0.2, 0.0, 0.2)
-  game = played(lesson, lesson.solution.map(cue => Cue { ..cue, at: cue.at + lateness }))
+  game = lesson.played(lesson.solution.map(cue => Cue { ..cue, at: cue.at + lateness }), 60)
   expect game.ending() == :splash
   expect game.newt.length <= lesson.par
   expect game.jars() == lesson.start.jars() and game.jars().broken == 0
 }
 
 test "left alone, he stays safely on top, so there's time to think" {
-  game = played(lessons[each(0..lessons.size)], [])
+  game = lessons[each(0..lessons.size)].played([], 60)
   expect game.walker.body.y == 0.0
   expect game.shelves.all(shelf => shelf.is_level())
 }
 
 test "never letting go ends the game, and never wins it" {
-  game = played(lessons[each(0..lessons.size)], [Cue { at: 0.0, length: 400 }])
+  game = lessons[each(0..lessons.size)].played([Cue { at: 0.0, length: 400 }], 60)
   expect game.ending() == :wedged or game.ending() == :missed
 }
 
 test "in Soft Landing, pushing the jar first breaks it" {
-  expect played(lessons[8], [Cue { at: 0.0, length: 155 }]).jars().broken == 1
+  expect second_term.soft_landing().played([Cue { at: 0.0, length: 155 }], 60).jars().broken == 1
 }
 
 test "in Counterweight, leaving the iron behind tips the board" {
-  game = played(lessons[10], [Cue { at: 0.0, length: 165 }])
+  game = second_term.counterweight().played([Cue { at: 0.0, length: 165 }], 60)
   expect game.shelves.any(shelf => shelf.is_tipped()) and game.ending() is none
 }
 
@@ -42,14 +44,15 @@ test "in Counterweight, leaving the iron behind tips the board" {
 fn last_straw(at: F64) -> List<Cue> { [Cue { at: 0.0, length: 181 }, Cue { at, length: 182 }] }
 
 test "in Pick Your Moment, a drop on an iron's outer side leaves him on that side" {
-  left = played(lessons[4], last_straw(4.65)).walker.body
+  left = first_term.pick_your_moment().played(last_straw(4.65), 60).walker.body
   expect left.y == 200.0 and left.x < 355.0
-  right = played(lessons[4], last_straw(8.25)).walker.body
+  right = first_term.pick_your_moment().played(last_straw(8.25), 60).walker.body
   expect right.y == 200.0 and right.x > 655.0
 }
 
 test "in Pick Your Moment, he walks on from a drop that's past an iron's middle" {
-  expect mark(played(lessons[4], last_straw(4.95)), lessons[4].par).stars() == 3
+  lesson = first_term.pick_your_moment()
+  expect mark(lesson.played(last_straw(4.95), 60), lesson.par).stars() == 3
 }
 
 // What slides follows its own board, and would go through any other that was in the way.
@@ -62,8 +65,6 @@ test "no blue board is long enough to swing into another row" {
     }
   }
 }
-
-type LessonIndex = Int where 0 <= it < 12
 
 // Each press is a wait and then a hold, in ticks. After the last, the charm stays on.
 test "any game can be ended, and its count of jars is then final" (

@@ -5,7 +5,7 @@ import ../lessons/labels { labels_of }
 import ../lessons/lesson { Cue }
 import ../lessons/marks { mark }
 import ./review { review }
-import ./standards { fault_in, grade_of, played }
+import ./standards { fault_in, grade_of }
 import ./step { Step }
 
 expect seeds.size == quiz_count
@@ -88,7 +88,7 @@ test "no single hold from the very start earns three stars" {
   set_time_limit(240s)
   it = quiz(each(6, 21, 999))
   for length in 101..=400 {
-    expect mark(played(it, [Cue { at: 0.0, length }], 68), it.par).stars() < 3
+    expect mark(it.played([Cue { at: 0.0, length }], 68), it.par).stars() < 3
   }
 }
 

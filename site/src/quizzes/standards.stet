@@ -45,21 +45,12 @@ pub fn fault_in(quiz: Lesson, grade: Grade) -> Fault? {
   if quiz.par > shown.end.newt.length + 10 { return :loose_par }
   if not is_fair(quiz) { return :unfair }
 
-  idle = played(quiz, [], 60)
+  idle = quiz.played([], 60)
   is_untouched = idle.shelves == quiz.start.shelves and idle.things == quiz.start.things
   if idle.walker.body.y != 0.0 or not is_untouched { return :gives_by_itself }
 
-  held = played(quiz, [Cue { at: 0.0, length: 400 }], 60)
+  held = quiz.played([Cue { at: 0.0, length: 400 }], 60)
   if held.ending() is some(:wedged | :missed) { none } else { :won_by_holding_on }
-}
-
-pub fn played(quiz: Lesson, cues: [Cue], seconds: Int) -> Cupboard {
-  var game = copy quiz.start
-  while game.ending() is none and game.ticks < seconds * ticks_per_second {
-    game.tick(calls_for_charm(cues, game))
-  }
-
-  game
 }
 
 fn is_fair(quiz: Lesson) -> Bool {
@@ -72,7 +63,7 @@ fn is_fair(quiz: Lesson) -> Bool {
 // millimeters longer.
 pub fn is_won_when_off(quiz: Lesson, lateness: F64, excess: Int) -> Bool {
   cues = quiz.solution.map(cue => Cue { at: cue.at + lateness, length: cue.length + excess })
-  mark(played(quiz, cues, 45), quiz.par).stars() == 3
+  mark(quiz.played(cues, 45), quiz.par).stars() == 3
 }
 
 // Whether any single hold from that time earns three stars, however long he's then left. One that

@@ -1,8 +1,10 @@
+import ../lessons/first_term { between_the_jars, long_stride, weak_spot }
+import ../lessons/second_term { avalanche, final_exam }
 import ../lessons/syllabus { lessons }
 import ../rules/body { Body }
 import ../rules/shelf { Pivot }
 
-const exam = lessons[11]
+const exam = final_exam()
 
 fn exam_with(shelves: [Shelf], things: [Thing]) -> Lesson {
   old_start = exam.start
@@ -29,11 +31,12 @@ test grade_of {
 
 test "The Final Exam is hard enough, and earlier lessons aren't" {
   expect fault_in(exam, :hard) is none
-  expect fault_in(Lesson { ..lessons[2], par: 200 }, :middling) is none
-  expect fault_in(lessons[0], :easy) == :too_few_kinds
-  expect fault_in(lessons[2], :hard) == :too_few_kinds
-  expect fault_in(lessons[5], :easy) is none and fault_in(lessons[5], :middling) == :risks_no_jar
-  at_once = Lesson { ..lessons[5], solution: [Cue { at: 0.2, length: 184 }] }
+  expect fault_in(Lesson { ..between_the_jars(), par: 200 }, :middling) is none
+  expect fault_in(weak_spot(), :easy) == :too_few_kinds
+  expect fault_in(between_the_jars(), :hard) == :too_few_kinds
+  expect fault_in(long_stride(), :easy) is none
+    and fault_in(long_stride(), :middling) == :risks_no_jar
+  at_once = Lesson { ..long_stride(), solution: [Cue { at: 0.2, length: 184 }] }
   expect fault_in(at_once, :middling) == :too_few_holds
 }
 
@@ -44,7 +47,7 @@ test "par has to be from 3 mm to 1 cm above where the demonstration finishes" {
 }
 
 test "an untidy cupboard is refused" {
-  expect fault_in(lessons[9], :easy) == :bare
+  expect fault_in(avalanche(), :easy) == :bare
   expect fault_in(exam_with([Shelf(100.0, 271.0, 800.0, 500)], []), :hard) == :overlapping
   expect fault_in(exam_with([Shelf(100.0, 270.0, 800.0, 500)], []), :hard) is none
   expect fault_in(exam_with([], [book_on(3, each(40.0, 340.0))]), :hard) == :overlapping
@@ -72,7 +75,7 @@ test "one hold wins a lesson just when playing each length for a minute finds th
   lesson = lessons[each(0..lessons.size)]
   var is_won = false
   for length in 101..=240 {
-    game = played(lesson, [Cue { at: 0.0, length }], 65)
+    game = lesson.played([Cue { at: 0.0, length }], 65)
     is_won = is_won or mark(game, lesson.par).stars() == 3
   }
 
