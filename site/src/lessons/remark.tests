@@ -1,0 +1,45 @@
+// What a player is told as things happen.
+import ./attempt { Attempt }
+import ./first_term { twice_the_length }
+import ./games { play_until }
+import ./lesson { Cue }
+import ./second_term { avalanche, dead_weight, soft_landing, tread_lightly }
+
+test "each crack in the avalanche is explained by the load that had built up" {
+  // He's 633.2 g, and the things that he brings down are 400, 500 and 600 g.
+  var attempt = Attempt(avalanche())
+  expect play_until(edit attempt, 10.0, [Cue { at: 0.0, length: 185 }]) == [
+    "Crack! That was 1,034 g on a board marked 600 g.",
+    "Crack! That was 1,534 g on a board marked 1,200 g.",
+    "Crack! That was 2,134 g on a board marked 2,100 g.",
+    "Crack! That was 2,134 g on a board marked 1,900 g.",
+  ]
+}
+
+test "a player who has overgrown him is told why, and then what to do" {
+  var attempt = Attempt(twice_the_length())
+  expect play_until(edit attempt, 40.0, [Cue { at: 0.0, length: 231 }])[1..] == [
+    "At 23.1 cm, he steps over a gap that fits 23 cm.",
+    "Stuck? He can't shrink, but you can restart.",
+  ]
+}
+
+test "pacing by an iron that he could grow to push isn't called being stuck" {
+  var attempt = Attempt(dead_weight())
+  expect play_until(edit attempt, 40.0, []) == ["To push that, he has to weigh more than 500 g."]
+}
+
+test "each jar that breaks is heard once, though its pieces fall again" {
+  var attempt = Attempt(tread_lightly())
+  events = attempt.advance(30.0, true)
+  expect events.count(event => event is :smashed(_, _)) == 3 and attempt.game.jars().broken == 3
+  expect attempt.recent.is_empty()
+}
+
+test "in Soft Landing's demonstration, each board tips once and the cushion catches the jar" {
+  var attempt = Attempt.demonstration(soft_landing())
+  events = attempt.advance(40.0, false)
+  told = events.filter(event => event is :tipped | :cushioned | :smashed(_, _))
+  expect told.filter_map(event => event.remark(attempt.game))
+    == ["Over it tips!", "Over it tips!", "The cushion caught it."]
+}
