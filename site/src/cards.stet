@@ -1,12 +1,13 @@
 // The two dialogs: the verdict on a game, and the report, which lists the lessons.
 import icons { Icon }
 import widgets/dialog
+import ./double_click
 import ./lessons/marks { Stars, mark }
 import ./lessons/syllabus { lessons }
 import ./quiz_picker { QuizPicker }
 import ./rules/cupboard { Cupboard, Ending }
 import ./rules/measures { length_text, short_length_text, weight_text }
-import ./session { Card }
+import ./session
 import ./toolbar
 
 table headline(ending: Ending) -> Str {
@@ -31,14 +32,6 @@ fn press_on_card(event: KeyEvent) {
   toolbar.press_shortcut(event)
 }
 
-// This hears a click after the button that it was on has acted. One that a key makes has no count,
-// and one outside the card is on the dialog itself.
-fn click_on_card(event: PointerEvent, card: Card) {
-  if event.click_count > 0 and not event.target_is_self and session.card != card {
-    session.outwait_double_click()
-  }
-}
-
 pub view Verdict(ending: Ending) {
   live game = session.attempt.game
   live has_passed = ending == :splash and not session.attempt.is_demonstration()
@@ -47,7 +40,7 @@ pub view Verdict(ending: Ending) {
     class="verdict"
     aria-label="The verdict"
     on.close={session.close_card()}
-    on.click={click_on_card(event, :verdict(ending))}
+    on.click={double_click.hear_click(event, session.card != :verdict(ending))}
     on.keydown={press_on_card(event)}
   >
     <h2>{headline(ending)}</h2>
@@ -103,7 +96,7 @@ pub view Syllabus() {
     class="syllabus"
     aria-label="Choose a lesson"
     on.close={session.close_card()}
-    on.click={click_on_card(event, :syllabus)}
+    on.click={double_click.hear_click(event, session.card != :syllabus)}
     on.keydown={press_on_card(event)}
   >
     <h2>"Your report"</h2>

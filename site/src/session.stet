@@ -1,6 +1,7 @@
-// What's being played, and what the player is holding down.
+// What's being played.
 import router
 import storage
+import ./charm
 import ./lessons/attempt { Attempt }
 import ./lessons/marks { Report, Stars, mark }
 import ./lessons/syllabus { lessons }
@@ -8,9 +9,6 @@ import ./paper { Paper }
 import ./quizzes/quiz { read_quiz_number }
 import ./rules/cupboard { Ending }
 import ./sound
-
-// Each key or finger holds the charm by itself, so letting go of one doesn't end another's hold.
-pub type Hold = key(Text) | pointer(Int)
 
 // A dialog that's open over the game.
 pub type Card = verdict(Ending) | syllabus
@@ -31,12 +29,7 @@ pub live lesson = @paper.contents()
 pub var attempt = Attempt(@lesson)
 pub var card: Card? = none
 pub var is_paused = false
-var holds = Set<Hold>()
 
-// These came too soon after a card closed, and will be holds if they're still down in time.
-var early_presses = Set<Hold>()
-
-pub live is_held = not @holds.is_empty()
 live ending = @attempt.game.ending()
 
 pub fn begin(chosen: Paper) {
@@ -44,7 +37,7 @@ pub fn begin(chosen: Paper) {
   @attempt = Attempt(@lesson)
   @card = none
   @is_paused = false
-  end_holds()
+  charm.end_holds()
   Window.focus("charm")
 }
 
@@ -62,56 +55,21 @@ pub fn go_back() {
   if not @attempt.go_back() { return }
   @card = none
   @is_paused = true
-  end_holds()
+  charm.end_holds()
 }
+
+pub fn tap() { @attempt.tap() }
+
+pub fn resume() { @is_paused = false }
 
 pub fn toggle_pause() { @is_paused = not @is_paused }
 
 pub fn show_syllabus() {
   @card = :syllabus
-  end_holds()
+  charm.end_holds()
 }
 
 pub fn close_card() { @card = none }
-
-pub fn hold(source: Hold) {
-  sound.wake()
-  if @attempt.is_demonstration() { return restart() }
-  @is_paused = false
-  if @holds.is_empty() { @attempt.tap() }
-  @holds.add(source)
-}
-
-// A card that closes at a click leaves the game under the second half of a double click.
-pub action outwait_double_click() {
-  restart if running
-
-  await sleep(400ms)
-}
-
-pub action hold_when_ready(source: Hold) {
-  overlap if running
-
-  if outwait_double_click.running {
-    @early_presses.add(source)
-    await until not outwait_double_click.running
-    if not @early_presses.swap_remove(source) { return }
-  }
-
-  hold(source)
-}
-
-pub fn release(source: Hold) {
-  // A finger allows sound only as it lifts, even if something else has ended its hold.
-  sound.wake()
-  _ = @holds.swap_remove(source)
-  _ = @early_presses.swap_remove(source)
-}
-
-fn end_holds() {
-  @holds.clear()
-  @early_presses.clear()
-}
 
 task play {
   run while not @is_paused and @card != :syllabus
@@ -128,7 +86,7 @@ task play {
 
 fn advance(seconds: F64) {
   length_before = @attempt.game.newt.length
-  for event in @attempt.advance(seconds, @is_held) { sound.play_event(event) }
+  for event in @attempt.advance(seconds, charm.is_held) { sound.play_event(event) }
   if @attempt.game.newt.length > length_before { sound.play_growth(@attempt.game.newt.length) }
 }
 
@@ -143,7 +101,7 @@ task conclude {
   await until @card is none
   if @ending is some(ending) {
     @card = :verdict(ending)
-    end_holds()
+    charm.end_holds()
     if stars > 0 { sound.play_fanfare(stars) }
   }
 }
@@ -161,13 +119,5 @@ task keep_address {
   match @paper {
     :quiz(number) => router.replace("/?quiz={number}")
     :lesson(_) => if router.query("quiz") is not none { router.replace("/") }
-  }
-}
-
-// A key that's let go in another window is never reported, and he'd go on growing.
-task release_on_leaving {
-  loop {
-    await Window.wait_for(["blur", "visibilitychange"])
-    end_holds()
   }
 }
