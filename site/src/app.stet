@@ -1,6 +1,7 @@
 import ./blackboard { Blackboard }
 import ./cards { Syllabus, Verdict }
 import ./charm { CharmButton }
+import ./frames
 import ./gauges { Gauges }
 import ./lessons/attempt { Attempt }
 import ./session
@@ -28,7 +29,7 @@ view Page() {
       <CharmButton/>
       <Toolbar/>
     </section>
-    if session.card is some(:verdict(ending)) { <Verdict ending={ending}/> }
-    if session.card == :syllabus { <Syllabus/> }
+    if cards.open_card is some(:verdict(ending)) { <Verdict ending={ending}/> }
+    if cards.open_card == :syllabus { <Syllabus/> }
   </main>
 }

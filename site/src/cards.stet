@@ -1,14 +1,42 @@
-// The two dialogs: the verdict on a game, and the report, which lists the lessons.
+// The two dialogs that open over the game: the verdict on a game, and the report, which lists the
+// lessons.
 import icons { Icon }
 import widgets/dialog
+import ./charm
 import ./double_click
 import ./lessons/marks { Stars, mark }
 import ./lessons/syllabus { lessons }
 import ./quiz_picker { QuizPicker }
 import ./rules/cupboard { Cupboard, Ending }
 import ./rules/measures { length_text, short_length_text, weight_text }
+import ./saved_stars
 import ./session
+import ./sound
 import ./toolbar
+
+pub type Card = verdict(Ending) | syllabus
+
+pub var open_card: Card? = none
+
+fn open(card: Card) {
+  @open_card = card
+  charm.end_holds()
+}
+
+pub fn show_syllabus() { open(:syllabus) }
+
+pub fn close() { @open_card = none }
+
+// The verdict waits until the splash has been enjoyed, and for any other card to close.
+task give_verdict {
+  run while session.ending is not none
+
+  await sleep(1200ms)
+  await until @open_card is none
+  ending = session.ending else return
+  open(:verdict(ending))
+  if session.stars() > 0 { sound.play_fanfare(session.stars()) }
+}
 
 table headline(ending: Ending) -> Str {
   :splash => "Splash!"
@@ -39,8 +67,8 @@ pub view Verdict(ending: Ending) {
   <dialog.AlertDialog
     class="verdict"
     aria-label="The verdict"
-    on.close={session.close_card()}
-    on.click={double_click.hear_click(event, session.card != :verdict(ending))}
+    on.close={close()}
+    on.click={double_click.hear_click(event, @open_card != :verdict(ending))}
     on.keydown={press_on_card(event)}
   >
     <h2>{headline(ending)}</h2>
@@ -64,9 +92,7 @@ pub view Verdict(ending: Ending) {
           if next is :quiz(_) { "Next quiz" } else { "Next lesson" }
         </button>
       } else if @has_passed {
-        <button class="primary" autofocus on.click={session.show_syllabus()}>
-          "See your report"
-        </button>
+        <button class="primary" autofocus on.click={show_syllabus()}>"See your report"</button>
       }
     </footer>
   </dialog.AlertDialog>
@@ -95,12 +121,12 @@ pub view Syllabus() {
   <dialog.Dialog
     class="syllabus"
     aria-label="Choose a lesson"
-    on.close={session.close_card()}
-    on.click={double_click.hear_click(event, session.card != :syllabus)}
+    on.close={close()}
+    on.click={double_click.hear_click(event, @open_card != :syllabus)}
     on.keydown={press_on_card(event)}
   >
     <h2>"Your report"</h2>
-    <p>"{session.report.total(lessons.size)} of {3 * lessons.size} stars"</p>
+    <p>"{saved_stars.of_lessons.total(lessons.size)} of {3 * lessons.size} stars"</p>
     <ol>
       for index, lesson in lessons key index {
         is_current = session.paper == :lesson(index)
@@ -111,13 +137,13 @@ pub view Syllabus() {
             on.click={session.begin(:lesson(index))}
           >
             <span>"{index + 1}. {lesson.title}"</span>
-            <StarRow stars={session.report.stars(index)}/>
+            <StarRow stars={saved_stars.of_lessons.stars(index)}/>
           </button>
         </li>
       }
     </ol>
     <QuizPicker/>
-    <footer><button on.click={session.close_card()}>"Back to the newt"</button></footer>
+    <footer><button on.click={close()}>"Back to the newt"</button></footer>
   </dialog.Dialog>
 }
 

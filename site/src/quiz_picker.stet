@@ -1,12 +1,12 @@
 // The part of the report that's about the quizzes.
 import ./quizzes/quiz { quiz_count, read_quiz_number }
+import ./saved_stars
 import ./session
 
 pub view QuizPicker() {
   var typed = ""
   var is_refused = false
-  live report = session.quiz_report
-  live lowest = (@report.first_unfinished(quiz_count) else 0) + 1
+  live report = saved_stars.of_quizzes
 
   fn open_typed() {
     match read_quiz_number(@typed) {
@@ -21,9 +21,9 @@ pub view QuizPicker() {
       <button
         class="primary"
         autofocus={session.paper is :quiz(_)}
-        on.click={session.begin(:quiz(@lowest))}
+        on.click={session.begin(:quiz(saved_stars.quiz_to_do))}
       >
-        "Pop Quiz {@lowest}"
+        "Pop Quiz {saved_stars.quiz_to_do}"
       </button>
       <form class="row" on.submit={open_typed()}>
         <input

@@ -2,6 +2,7 @@
 import icons { Icon }
 import widgets/shortcuts { Command }
 import widgets/tooltips
+import ./cards
 import ./session
 import ./sound
 
@@ -33,7 +34,7 @@ fn run(id: Action) {
     :back => session.go_back()
     :pause => session.toggle_pause()
     :demonstrate => session.demonstrate()
-    :lessons => session.show_syllabus()
+    :lessons => cards.show_syllabus()
     :mute => sound.toggle()
   }
 }

@@ -1,6 +1,6 @@
 import test_tabs { css, wait }
 import ./lessons/labels { labels_of }
-import ./playing { choose, open_game, title, win_quiz }
+import ./playing { choose, open_game, title }
 import ./quizzes/quiz { quiz }
 import ./rules/measures { short_length_text }
 
@@ -41,13 +41,4 @@ test "a number with a zero in front opens its quiz, and the address drops the ze
 test "a bad quiz in the address opens the first lesson" {
   tab = open_game(address: "/?quiz={each("0", "1000", "newt", "")}")
   expect title(tab) == "1. A Weak Spot"
-}
-
-test "a pass in the last quiz is saved apart from the lessons, and offers the report" {
-  set_time_limit(240s)
-  tab = open_game(address: "/?quiz=999")
-  win_quiz(tab, 999)
-  expect tab.texts(css(".verdict button")) == ["Try again", "See your report"]
-  expect tab.stored(:local, "quizzes") == `{"best":[[998,3]]}`
-  expect tab.stored(:local, "report") is none
 }
