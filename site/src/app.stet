@@ -12,6 +12,8 @@ import ./toolbar { Toolbar }
 claim never uses Attempt.tap except [charm.press_key, charm.press_pointer]
 
 view Page() {
+  live remark = session.attempt.remark
+
   <main
     class="dark"
     on.keydown={
@@ -25,7 +27,7 @@ view Page() {
     <Blackboard/>
     <section class="desk" aria-label="The newt">
       <Gauges/>
-      <p class="remark" role="status">{session.attempt.remark}</p>
+      <p class="remark" role="status">{@remark.text()}</p>
       <CharmButton/>
       <Toolbar/>
     </section>

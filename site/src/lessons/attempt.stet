@@ -4,21 +4,18 @@ import ../rules/dead_end { is_dead_end }
 import ../rules/space { tick_seconds }
 import ./events { Event, events_between }
 import ./lesson { Cue, Lesson, calls_for_charm }
+import ./remark { Remark }
 
 // No effect lasts longer than this.
 const seconds_remembered = 2.0
 const turns_before_nudge = 3
-
-const opening_remark = "Hold Space, the button or the cupboard. A tap adds a millimeter."
-const resume_remark = "Back he goes. Resume when you're ready."
-const too_long_remark = "He's too long for his tank, so you'll have to restart."
 
 pub data Memory { event: Event, age: F64 = 0.0 }
 
 pub type Attempt {
   pub readonly game: Cupboard,
   pub readonly recent: List<Memory> = [],
-  pub readonly remark: Text = opening_remark,
+  pub readonly remark: Remark = :opening,
   script: List<Cue> = [],
   idle_turns: Int = 0,
   is_stuck: Bool = false,
@@ -38,11 +35,13 @@ pub type Attempt {
     is_same_cupboard(landing, @start) and landing.walker.body.place is :shelf(_)
   }
   // A player is never told to resume a game that's going on, or one that he has outgrown.
-  claim if @remark == resume_remark {
+  claim if @remark == :resume {
     @has_just_gone_back and @game.newt.length <= @game.tank.fits()
   }
   // Nor is a player told that he's too long while he fits.
-  claim if @remark == too_long_remark { @game.newt.length > @game.tank.fits() }
+  claim if @remark == :too_long { @game.newt.length > @game.tank.fits() }
+  // No other remark hides that he's stuck.
+  claim if @is_stuck { @remark == :stuck }
 
 pub fn Attempt.new(lesson: Lesson) -> Attempt {
   claim identical(result.game, lesson.start)
@@ -54,12 +53,7 @@ pub fn Attempt.new(lesson: Lesson) -> Attempt {
 
 // An attempt that plays the lesson's solution by itself.
 pub fn Attempt.demonstration(lesson: Lesson) -> Attempt {
-  Attempt {
-    game: lesson.start,
-    start: lesson.start,
-    script: lesson.solution,
-    remark: "Watch when the charm starts and stops.",
-  }
+  Attempt { game: lesson.start, start: lesson.start, script: lesson.solution, remark: :watch }
 }
 
 pub fn Attempt.is_demonstration(self) -> Bool { not @script.is_empty() }
@@ -95,7 +89,7 @@ pub fn Attempt.go_back(edit self) -> Bool {
 
   claim if result { identical(@landings[..], (old @landings)[..kept]) }
   claim if result { @has_just_gone_back and @idle_turns == 0 and not @is_stuck }
-  claim if result { @remark == resume_remark or @remark == too_long_remark }
+  claim if result { @remark == :resume or @remark == :too_long }
   claim identical(@start, old @start)
 
   if not @can_go_back() { return false }
@@ -105,7 +99,7 @@ pub fn Attempt.go_back(edit self) -> Bool {
   // His turns, any waiting taps and the effects belong to the play that was undone.
   self = Attempt {
     game: @game,
-    remark: if @game.has_outgrown_tank() { too_long_remark } else { resume_remark },
+    remark: Remark.after_back(@game),
     start: @start,
     landings: @landings,
     has_just_gone_back: true,
@@ -174,13 +168,12 @@ fn Attempt.tick(edit self, is_charmed: Bool) -> List<Event> {
 
   // When nothing happens, the only remark that gives way is the one to resume.
   claim if result.is_empty() {
-    @remark == if old @remark == resume_remark { opening_remark } else { old @remark }
+    @remark == if old @remark == :resume { :opening } else { old @remark }
   }
 
   before = copy @game
   @game.tick(is_charmed)
   @has_just_gone_back = false
-  if @remark == resume_remark { @remark = opening_remark }
   if before.walker.body.place == :air and @game.walker.body.place is :shelf(_) {
     @landings.push(@game)
   }
@@ -198,15 +191,7 @@ fn Attempt.tick(edit self, is_charmed: Bool) -> List<Event> {
 
   for edit memory in @recent { memory.age += tick_seconds }
   @recent.retain(memory => memory.age < seconds_remembered)
-  for event in events { @notice(event) }
+  for event in events { @recent.push(Memory { event }) }
+  @remark = @remark.after_tick(events, @game, @is_stuck)
   events
-}
-
-fn Attempt.notice(edit self, event: Event) {
-  @recent.push(Memory { event })
-  if @is_stuck {
-    @remark = "Stuck? He can't shrink, but you can restart."
-  } else if event.remark(@game) is some(remark) {
-    @remark = remark
-  }
 }

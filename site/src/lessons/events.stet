@@ -3,7 +3,7 @@
 import ../rules/body { Body }
 import ../rules/cupboard { Cupboard }
 import ../rules/gap { narrow_gaps }
-import ../rules/measures { Specks, length_text, short_length_text, specks, weight_text }
+import ../rules/measures { Specks }
 
 pub type Event =
   | cracked(shelf: Int, load: Specks)
@@ -67,22 +67,4 @@ fn thing_events(before: Cupboard, after: Cupboard) -> List<Event> {
 fn arrival(was: Body, now: Body, weight: Specks) -> Event? {
   if was.place != :air or now.place == :air { return none }
   if now.place == :water { :splashed(now, weight) } else { :landed(now, weight) }
-}
-
-// What to tell the player about an event that has just happened, if it needs explaining.
-pub fn Event.remark(self, game: Cupboard) -> Text? {
-  match self {
-    :cracked(shelf, load) => {
-      strength = weight_text(specks(game.shelves[shelf].strength))
-      "Crack! That was {weight_text(load)} on a board marked {strength}."
-    }
-    :tipped => "Over it tips!"
-    :smashed(_, _) => "Smash! That's a jar gone."
-    :cushioned => "The cushion caught it."
-    :stepped_over(fits) => {
-      "At {length_text(game.newt.length)}, he steps over a gap that fits {short_length_text(fits)}."
-    }
-    :turned(some(too_heavy)) => "To push that, he has to weigh more than {weight_text(too_heavy)}."
-    :turned(none) | :landed(_, _) | :splashed(_, _) => none
-  }
 }

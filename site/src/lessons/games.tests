@@ -4,6 +4,7 @@ import ../rules/space { tick_seconds }
 import ./attempt { Attempt }
 import ./events { Event }
 import ./lesson { Cue, Lesson, calls_for_charm }
+import ./remark { Remark }
 
 pub type LessonIndex = Int where 0 <= it < 12
 
@@ -25,8 +26,8 @@ pub fn pass_ticks(edit attempt: Attempt, ticks: Int, is_held: Bool) {
 }
 
 // Follows the cues until the game is that many seconds old, and returns each new remark.
-pub fn play_until(edit attempt: Attempt, seconds: F64, cues: [Cue]) -> List<Text> {
-  var heard = List<Text>()
+pub fn play_until(edit attempt: Attempt, seconds: F64, cues: [Cue]) -> List<Remark> {
+  var heard = List<Remark>()
   while F64(attempt.game.ticks) * tick_seconds < seconds {
     previous = copy attempt.remark
     _ = tick(edit attempt, calls_for_charm(cues, attempt.game))

@@ -14,10 +14,6 @@ import ./marks { mark }
 import ./second_term { avalanche, tread_lightly }
 import ./syllabus { lessons }
 
-const stuck = "Stuck? He can't shrink, but you can restart."
-const back = "Back he goes. Resume when you're ready."
-const too_long = "He's too long for his tank, so you'll have to restart."
-
 // Leaves him alone, and returns how many seconds passed, to a tenth.
 fn seconds_until(edit attempt: Attempt, is_done: fn(Attempt) -> Bool) -> Text {
   var ticks = 0
@@ -58,7 +54,7 @@ fn film_tick(edit attempt: Attempt, edit film: Film, is_charmed: Bool) {
   var plain = copy attempt.game
   plain.tick(is_charmed)
   _ = tick(edit attempt, is_charmed)
-  expect attempt.game == plain and attempt.remark != back
+  expect attempt.game == plain and attempt.remark != :resume
   film.frames.push(plain)
   film.is_wound_back = false
 }
@@ -81,7 +77,7 @@ fn expect_back_matches_film(lesson: Lesson, followed: Int, moves: Moves) {
       (now, then) = (attempt.game, film.frames[film.frames.size - 1])
       expect (now.walker, now.shelves, now.things) == (then.walker, then.shelves, then.things)
       expect now.newt.length == length
-      expect attempt.remark == if length > lesson.start.tank.fits() { too_long } else { back }
+      expect attempt.remark == if length > lesson.start.tank.fits() { :too_long } else { :resume }
     }
   }
 
@@ -97,7 +93,7 @@ test "in A Long Stride, Back from the floor lets him try the gap again, as often
     expect attempt.game.ending() == :missed
     expect attempt.go_back()
     expect is_at(attempt, 1, 190.0) and attempt.game.walker.facing == :left
-    expect attempt.game.shelves[0].is_broken and attempt.remark == back
+    expect attempt.game.shelves[0].is_broken and attempt.remark == :resume
     expect seconds_until(edit attempt, it => it.game.walker.body.place == :floor) == "4.0"
   }
 
@@ -131,10 +127,10 @@ test "in Avalanche, Back restores the boards with their loads, and they crack ag
 
 test "in Tipping Point, Back starts the count of his turns afresh" {
   var attempt = attempt_after(tipping_point(), 19.0, [Cue { at: 0.0, length: 230 }])
-  expect attempt.remark == stuck
+  expect attempt.remark == :stuck
   expect attempt.go_back()
-  expect attempt.remark == back and attempt.game.walker.body.y == 600.0
-  expect seconds_until(edit attempt, it => it.remark == stuck) == "10.2"
+  expect attempt.remark == :resume and attempt.game.walker.body.y == 600.0
+  expect seconds_until(edit attempt, it => it.remark == :stuck) == "10.2"
 }
 
 test "walking from board to board isn't a landing, so Back goes to where he started" {
@@ -147,8 +143,7 @@ test "walking from board to board isn't a landing, so Back goes to where he star
 
 test "nor is striding over a gap a landing, so Back goes to where he came down on that row" {
   var attempt = Attempt(twice_the_length())
-  expect play_until(edit attempt, 16.0, [Cue { at: 0.0, length: 231 }])
-    .has("At 23.1 cm, he steps over a gap that fits 23 cm.")
+  expect play_until(edit attempt, 16.0, [Cue { at: 0.0, length: 231 }]).has(:stepped_over(231, 230))
   expect attempt.go_back() and attempt.game.walker.body.y == 200.0
   expect attempt.go_back() and attempt.game.walker == twice_the_length().start.walker
 }
@@ -177,17 +172,17 @@ test "the remark that he's too long stays as he walks, until something else is r
   var attempt = attempt_after(tread_lightly(), 12.0, [Cue { at: 0.0, length: 281 }])
   for _ in 0..5 { expect attempt.go_back() }
   pass_ticks(edit attempt, 12, false)
-  expect attempt.remark == too_long
-  expect play_until(edit attempt, 30.0, [])[0].starts_with("Crack!")
+  expect attempt.remark == :too_long
+  expect play_until(edit attempt, 30.0, [])[0] is :cracked(_, _)
 }
 
 test "the remark to resume gives way even to a tap that makes him too long" {
   var attempt = attempt_after(tread_lightly(), 12.0, [Cue { at: 0.0, length: 280 }])
   for _ in 0..5 { expect attempt.go_back() }
-  expect attempt.remark == back
+  expect attempt.remark == :resume
   attempt.tap()
   pass_ticks(edit attempt, 1, false)
-  expect attempt.game.newt.length == 281 and attempt.remark == Attempt(tread_lightly()).remark
+  expect attempt.game.newt.length == 281 and attempt.remark == :opening
 }
 
 test "a jar that has broken since the landing is whole again, and is counted once" {

@@ -2,6 +2,7 @@
 import ../quizzes/quiz { QuizNumber, quiz }
 import ../rules/cupboard { Cupboard }
 import ../rules/fittings { Fittings }
+import ../rules/measures { specks }
 import ./attempt { Attempt }
 import ./first_term { pick_your_moment, twice_the_length, weak_spot }
 import ./games {
@@ -12,8 +13,6 @@ import ./lesson { Cue, Lesson, calls_for_charm }
 import ./marks { mark }
 import ./second_term { dead_weight, final_exam, soft_landing }
 import ./syllabus { lessons }
-
-const stuck = "Stuck? He can't shrink, but you can restart."
 
 // This finds out by playing. He paces there and back at each length in turn, a tap at a time.
 fn is_stranded(start: Cupboard) -> Bool {
@@ -66,7 +65,7 @@ fn expect_stuck_just_when_stranded(game: Cupboard) {
       is_due = is_still(attempt.game) and is_stranded(attempt.game)
     }
 
-    expect (attempt.remark == stuck) == is_due
+    expect (attempt.remark == :stuck) == is_due
   }
 }
 
@@ -74,7 +73,7 @@ fn expect_stuck_just_when_stranded(game: Cupboard) {
 fn is_called_stuck_and_lost(game: Cupboard, ticks: Int) -> Bool {
   var attempt = attempt_from(game)
   pass_ticks(edit attempt, ticks, false)
-  if attempt.remark != stuck { return false }
+  if attempt.remark != :stuck { return false }
 
   // One hold goes on to the tank's limit, and at each centimeter a copy of the game lets go.
   var held = copy attempt.game
@@ -92,22 +91,22 @@ fn is_called_stuck_and_lost(game: Cupboard, ticks: Int) -> Bool {
 test "in Dead Weight, a player who takes their time isn't told to restart" {
   var attempt = Attempt(dead_weight())
   cues = [Cue { at: 0.2, length: 174 }, Cue { at: 35.0, length: 193 }]
-  expect not play_until(edit attempt, 60.0, cues).has(stuck)
+  expect not play_until(edit attempt, 60.0, cues).has(:stuck)
   expect mark(attempt.game, dead_weight().par).stars() == 3
 }
 
 test "in The Final Exam, nothing hides what he has to weigh to push the iron" {
   var attempt = Attempt(final_exam())
   cues = [Cue { at: 0.8, length: 135 }, Cue { at: 9.0, length: 186 }, Cue { at: 30.0, length: 225 }]
-  expect not play_until(edit attempt, 29.0, cues).has(stuck)
-  expect attempt.remark == "To push that, he has to weigh more than 900 g."
-  expect not play_until(edit attempt, 60.0, cues).has(stuck)
+  expect not play_until(edit attempt, 29.0, cues).has(:stuck)
+  expect attempt.remark.text() == "To push that, he has to weigh more than 900 g."
+  expect not play_until(edit attempt, 60.0, cues).has(:stuck)
   expect mark(attempt.game, final_exam().par).stars() == 3
 }
 
 test "in Soft Landing, he's called stuck on top once there's nothing left to push" {
   var attempt = attempt_after(soft_landing(), 25.0, [Cue { at: 0.0, length: 208 }])
-  expect attempt.remark == stuck and attempt.game.walker.body.y == 0.0
+  expect attempt.remark == :stuck and attempt.game.walker.body.y == 0.0
 
   // He goes on stepping over the gaps, which would otherwise be remarked on.
   expect play_until(edit attempt, 60.0, []).is_empty()
@@ -116,33 +115,32 @@ test "in Soft Landing, he's called stuck on top once there's nothing left to pus
 test "in Pick Your Moment, he's told what the iron takes, and then that he's stuck behind it" {
   var attempt = Attempt(pick_your_moment())
   cues = [Cue { at: 0.0, length: 181 }, Cue { at: each(4.65, 8.25), length: 182 }]
-  expect play_until(edit attempt, 15.0, cues)[1..]
-    == ["To push that, he has to weigh more than 3,000 g.", stuck]
+  expect play_until(edit attempt, 15.0, cues)[1..] == [:too_heavy(specks(3000)), :stuck]
 }
 
 test "he's never called stuck in a lesson that's left alone" {
   var attempt = Attempt(lessons[each(0..lessons.size)])
-  expect not play_until(edit attempt, 60.0, []).has(stuck)
+  expect not play_until(edit attempt, 60.0, []).has(:stuck)
 }
 
 test "in Twice the Length, a tap every two seconds keeps him from being called stuck" {
-  expect attempt_after(twice_the_length(), 16.0, [Cue { at: 0.0, length: 240 }]).remark == stuck
+  expect attempt_after(twice_the_length(), 16.0, [Cue { at: 0.0, length: 240 }]).remark == :stuck
 
   var attempt = Attempt(twice_the_length()), cues: List<Cue> = [Cue { at: 0.0, length: 240 }]
   for tap in 0..15 {
     cues.push(Cue { at: 6.0 + 2.0 * F64(tap), length: 241 + tap })
   }
 
-  expect not play_until(edit attempt, 36.0, cues).has(stuck)
+  expect not play_until(edit attempt, 36.0, cues).has(:stuck)
   expect attempt.game.newt.length == 255
 }
 
 test "once he's been called stuck, a tap lets other remarks through for three more turns" {
   var attempt = Attempt(twice_the_length())
-  expect play_until(edit attempt, 16.0, [Cue { at: 0.0, length: 240 }]).last() == stuck
+  expect play_until(edit attempt, 16.0, [Cue { at: 0.0, length: 240 }]).last() == :stuck
   expect play_until(edit attempt, 26.0, [Cue { at: 16.0, length: 241 }])
-    == ["At 24.1 cm, he steps over a gap that fits 23 cm."]
-  expect play_until(edit attempt, 32.0, []) == [stuck]
+    == [:stepped_over(241, 230)]
+  expect play_until(edit attempt, 32.0, []) == [:stuck]
 }
 
 test "a fall starts the count of his turns afresh" {
@@ -152,11 +150,11 @@ test "a fall starts the count of his turns afresh" {
   room.oak(1, 0.0, 800.0)
   var attempt = attempt_from(room.finish(600.0, :right, weak_spot().start.tank)), turns = 0
   while turns < 4 {
-    expect attempt.remark != stuck
+    expect attempt.remark != :stuck
     turns += tick(edit attempt, false).count(event => event is :turned(_))
   }
 
-  expect attempt.remark == stuck
+  expect attempt.remark == :stuck
 }
 
 test "in any game of the lessons, he's called stuck from his third turn, just when he's stranded" (

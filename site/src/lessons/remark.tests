@@ -1,4 +1,3 @@
-// What a player is told as things happen.
 import ./attempt { Attempt }
 import ./first_term { twice_the_length }
 import ./games { play_until }
@@ -8,7 +7,8 @@ import ./second_term { avalanche, dead_weight, soft_landing, tread_lightly }
 test "each crack in the avalanche is explained by the load that had built up" {
   // He's 633.2 g, and the things that he brings down are 400, 500 and 600 g.
   var attempt = Attempt(avalanche())
-  expect play_until(edit attempt, 10.0, [Cue { at: 0.0, length: 185 }]) == [
+  heard = play_until(edit attempt, 10.0, [Cue { at: 0.0, length: 185 }])
+  expect heard.map(it => it.text()) == [
     "Crack! That was 1,034 g on a board marked 600 g.",
     "Crack! That was 1,534 g on a board marked 1,200 g.",
     "Crack! That was 2,134 g on a board marked 2,100 g.",
@@ -18,7 +18,8 @@ test "each crack in the avalanche is explained by the load that had built up" {
 
 test "a player who has overgrown him is told why, and then what to do" {
   var attempt = Attempt(twice_the_length())
-  expect play_until(edit attempt, 40.0, [Cue { at: 0.0, length: 231 }])[1..] == [
+  heard = play_until(edit attempt, 40.0, [Cue { at: 0.0, length: 231 }])
+  expect heard.map(it => it.text())[1..] == [
     "At 23.1 cm, he steps over a gap that fits 23 cm.",
     "Stuck? He can't shrink, but you can restart.",
   ]
@@ -26,7 +27,8 @@ test "a player who has overgrown him is told why, and then what to do" {
 
 test "pacing by an iron that he could grow to push isn't called being stuck" {
   var attempt = Attempt(dead_weight())
-  expect play_until(edit attempt, 40.0, []) == ["To push that, he has to weigh more than 500 g."]
+  heard = play_until(edit attempt, 40.0, [])
+  expect heard.map(it => it.text()) == ["To push that, he has to weigh more than 500 g."]
 }
 
 test "each jar that breaks is heard once, though its pieces fall again" {
@@ -40,6 +42,6 @@ test "in Soft Landing's demonstration, each board tips once and the cushion catc
   var attempt = Attempt.demonstration(soft_landing())
   events = attempt.advance(40.0, false)
   told = events.filter(event => event is :tipped | :cushioned | :smashed(_, _))
-  expect told.filter_map(event => event.remark(attempt.game))
+  expect told.filter_map(event => remark_on(event, attempt.game)).map(it => it.text())
     == ["Over it tips!", "Over it tips!", "The cushion caught it."]
 }

@@ -47,7 +47,7 @@ test "every quiz's demonstration earns three stars within 45 seconds" {
     var attempt = Attempt.demonstration(it)
     for _ in 0..45 {
       if attempt.game.ending() is none { _ = attempt.advance(1.0, false) }
-      expect not attempt.remark.starts_with("Stuck?")
+      expect attempt.remark != :stuck
     }
 
     expect (number, mark(attempt.game, it.par).stars()) == (number, 3)
@@ -76,7 +76,7 @@ test "the quizzes get harder after 5 and 20, and aren't won by doing nothing or 
   var idle = Attempt(it), held = Attempt(it)
   for _ in 0..60 {
     expect idle.advance(1.0, false).all(event => event is :turned(_))
-    expect idle.game.walker.body.y == 0.0 and not idle.remark.starts_with("Stuck?")
+    expect idle.game.walker.body.y == 0.0 and idle.remark != :stuck
   }
 
   _ = held.advance(60.0, true)
