@@ -4,56 +4,46 @@ import ../rules/dead_end { is_dead_end }
 import ../rules/space { tick_seconds }
 import ./events { Event, events_between }
 import ./lesson { Cue, Lesson, calls_for_charm }
+import ./memory { Memory, remember }
+import ./pacing { Pacing }
 import ./remark { Remark }
-
-// No effect lasts longer than this.
-const seconds_remembered = 2.0
-const turns_before_nudge = 3
-
-pub data Memory { event: Event, age: F64 = 0.0 }
+import ./trail { Trail }
 
 pub type Attempt {
   pub readonly game: Cupboard,
   pub readonly recent: List<Memory> = [],
   pub readonly remark: Remark = :opening,
   script: List<Cue> = [],
-  idle_turns: Int = 0,
-  is_stuck: Bool = false,
   spare_seconds: F64 = 0.0,
   unspent_taps: Size = 0,
-  start: Cupboard,
-
-  // The game as it was at each of his landings on a shelf, with the latest last.
-  landings: List<Cupboard> = [],
-
-  // Whether he has gone back, and no tick has passed since.
-  has_just_gone_back: Bool = false,
+  pacing: Pacing = Pacing(),
+  trail: Trail,
 }
   // Back can't take him into another cupboard, or to anywhere but a shelf or his start.
-  claim is_same_cupboard(@game, @start)
-  claim every landing in @landings {
-    is_same_cupboard(landing, @start) and landing.walker.body.place is :shelf(_)
+  claim is_same_cupboard(@game, @trail.start)
+  claim every landing in @trail.landings {
+    is_same_cupboard(landing, @trail.start) and landing.walker.body.place is :shelf(_)
   }
   // A player is never told to resume a game that's going on, or one that he has outgrown.
   claim if @remark == :resume {
-    @has_just_gone_back and @game.newt.length <= @game.tank.fits()
+    @trail.has_just_gone_back and @game.newt.length <= @game.tank.fits()
   }
   // Nor is a player told that he's too long while he fits.
   claim if @remark == :too_long { @game.newt.length > @game.tank.fits() }
   // No other remark hides that he's stuck.
-  claim if @is_stuck { @remark == :stuck }
+  claim if @pacing.is_stuck { @remark == :stuck }
 
 pub fn Attempt.new(lesson: Lesson) -> Attempt {
   claim identical(result.game, lesson.start)
   claim result.script.is_empty() and result.unspent_taps == 0
-  claim identical(result.start, lesson.start) and result.landings.is_empty()
+  claim identical(result.trail.start, lesson.start) and result.trail.landings.is_empty()
 
-  Attempt { game: lesson.start, start: lesson.start }
+  Attempt { game: lesson.start, trail: Trail(lesson.start) }
 }
 
 // An attempt that plays the lesson's solution by itself.
 pub fn Attempt.demonstration(lesson: Lesson) -> Attempt {
-  Attempt { game: lesson.start, start: lesson.start, script: lesson.solution, remark: :watch }
+  Attempt { ..Attempt(lesson), script: lesson.solution, remark: :watch }
 }
 
 pub fn Attempt.is_demonstration(self) -> Bool { not @script.is_empty() }
@@ -82,29 +72,27 @@ pub fn Attempt.go_back(edit self) -> Bool {
   claim @game.newt.length == old @game.newt.length
   claim if result { @unspent_taps == 0 and @script.is_empty() }
 
-  spec kept = max(old @landings.size - Int(old @has_just_gone_back), 0)
+  spec kept = max(old @trail.landings.size - Int(old @trail.has_just_gone_back), 0)
   claim if result {
-    is_as_it_was(@game, if kept == 0 { old @start } else { (old @landings)[kept - 1] })
+    is_as_it_was(@game, if kept == 0 { old @trail.start } else { (old @trail.landings)[kept - 1] })
   }
 
-  claim if result { identical(@landings[..], (old @landings)[..kept]) }
-  claim if result { @has_just_gone_back and @idle_turns == 0 and not @is_stuck }
+  claim if result {
+    identical(@trail.landings[..], (old @trail.landings)[..kept])
+  }
+
+  claim if result {
+    @trail.has_just_gone_back and @pacing.idle_turns == 0 and not @pacing.is_stuck
+  }
+
   claim if result { @remark == :resume or @remark == :too_long }
-  claim identical(@start, old @start)
+  claim identical(@trail.start, old @trail.start)
 
   if not @can_go_back() { return false }
-  if @has_just_gone_back { _ = @landings.pop() }
-  @game.rewind(@landings.last() else @start)
+  @game.rewind(@trail.go_back())
 
   // His turns, any waiting taps and the effects belong to the play that was undone.
-  self = Attempt {
-    game: @game,
-    remark: Remark.after_back(@game),
-    start: @start,
-    landings: @landings,
-    has_just_gone_back: true,
-  }
-
+  self = Attempt { game: @game, remark: Remark.after_back(@game), trail: @trail }
   true
 }
 
@@ -151,20 +139,21 @@ fn Attempt.tick(edit self, is_charmed: Bool) -> List<Event> {
   // or later turn in a dead end.
   spec has_turned = any event in result { event is :turned(_) }
   claim if is_charmed or @game.walker.body.place == :air {
-    @idle_turns == Int(has_turned) and not @is_stuck
+    @pacing.idle_turns == Int(has_turned) and not @pacing.is_stuck
   } else {
-    @idle_turns == old @idle_turns + Int(has_turned)
-      and @is_stuck == (old @is_stuck or (has_turned and @idle_turns >= 3 and is_dead_end(@game)))
+    @pacing.idle_turns == old @pacing.idle_turns + Int(has_turned)
+      and @pacing.is_stuck
+        == (old @pacing.is_stuck or (has_turned and @pacing.idle_turns >= 3 and is_dead_end(@game)))
   }
 
   // Only coming down on a shelf from the air is a landing.
   claim if old @game.walker.body.place == :air and @game.walker.body.place is :shelf(_) {
-    identical(@landings, old @landings + [@game])
+    identical(@trail.landings, old @trail.landings + [@game])
   } else {
-    identical(@landings, old @landings)
+    identical(@trail.landings, old @trail.landings)
   }
 
-  claim identical(@start, old @start) and not @has_just_gone_back
+  claim identical(@trail.start, old @trail.start) and not @trail.has_just_gone_back
 
   // When nothing happens, the only remark that gives way is the one to resume.
   claim if result.is_empty() {
@@ -173,25 +162,10 @@ fn Attempt.tick(edit self, is_charmed: Bool) -> List<Event> {
 
   before = copy @game
   @game.tick(is_charmed)
-  @has_just_gone_back = false
-  if before.walker.body.place == :air and @game.walker.body.place is :shelf(_) {
-    @landings.push(@game)
-  }
-
-  if is_charmed or @game.walker.body.place == :air {
-    @idle_turns = 0
-    @is_stuck = false
-  }
-
   events = events_between(before, @game)
-  if events.any(event => event is :turned(_)) {
-    @idle_turns += 1
-    @is_stuck = @is_stuck or (@idle_turns >= turns_before_nudge and is_dead_end(@game))
-  }
-
-  for edit memory in @recent { memory.age += tick_seconds }
-  @recent.retain(memory => memory.age < seconds_remembered)
-  for event in events { @recent.push(Memory { event }) }
-  @remark = @remark.after_tick(events, @game, @is_stuck)
+  @trail.follow_tick(before, @game)
+  @pacing.follow_tick(events, @game, is_charmed)
+  remember(edit @recent, events)
+  @remark = @remark.after_tick(events, @game, @pacing.is_stuck)
   events
 }

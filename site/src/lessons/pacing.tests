@@ -1,4 +1,3 @@
-// When "Stuck?" is said.
 import ../quizzes/quiz { QuizNumber, quiz }
 import ../rules/cupboard { Cupboard }
 import ../rules/fittings { Fittings }

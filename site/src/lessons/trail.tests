@@ -1,4 +1,3 @@
-// Where Back takes him.
 import ../quizzes/quiz { QuizNumber, quiz }
 import ../rules/cupboard { Cupboard }
 import ../rules/space { tick_seconds }
