@@ -1,8 +1,8 @@
 // Checks that no single hold from the very start earns three stars in any quiz from 6 on. It's too
 // slow for the gate: stet build slow/one_hold.stet -o tmp/one_hold && tmp/one_hold
 import parallel
-import /site/src/lessons/lesson { Cue }
-import /site/src/lessons/marks { mark }
+import /site/src/play/marks { mark }
+import /site/src/play/puzzle { Cue }
 import /site/src/quizzes/quiz { QuizNumber, quiz, quiz_count }
 
 // This takes none of the short cuts that the search for seeds does. The longest hold takes 8 s.

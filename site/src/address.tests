@@ -1,5 +1,5 @@
 import test_tabs { css, wait }
-import ./lessons/labels { labels_of }
+import ./play/labels { labels_of }
 import ./playing { choose, open_game, title }
 import ./quizzes/quiz { quiz }
 import ./rules/measures { short_length_text }

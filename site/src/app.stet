@@ -3,7 +3,7 @@ import ./cards { Syllabus, Verdict }
 import ./charm { CharmButton }
 import ./frames
 import ./gauges { Gauges }
-import ./lessons/attempt { Attempt }
+import ./play/attempt { Attempt }
 import ./session
 import ./stage { Stage }
 import ./toolbar { Toolbar }

@@ -5,12 +5,12 @@ pub view Blackboard() {
   <header class="blackboard">
     <h1>"The Class Newt Grows"</h1>
     match session.paper {
-      :lesson(index) => <h2>"{index + 1}. {session.lesson.title}"</h2>
-      :quiz(_) => <h2>{session.lesson.title}</h2>
+      :lesson(index) => <h2>"{index + 1}. {session.puzzle.title}"</h2>
+      :quiz(_) => <h2>{session.puzzle.title}</h2>
     }
-    <p>{session.lesson.brief}</p>
+    <p>{session.puzzle.brief}</p>
     <p class="goal">
-      "For ★★★, splash down at {short_length_text(session.lesson.par)} or less with no jar broken."
+      "For ★★★, splash down at {short_length_text(session.puzzle.par)} or less with no jar broken."
     </p>
   </header>
 }

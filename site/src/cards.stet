@@ -4,8 +4,8 @@ import icons { Icon }
 import widgets/dialog
 import ./charm
 import ./double_click
-import ./lessons/marks { Stars, mark }
 import ./lessons/syllabus { lessons }
+import ./play/marks { Stars, mark }
 import ./quiz_picker { QuizPicker }
 import ./rules/cupboard { Cupboard, Ending }
 import ./rules/measures { length_text, short_length_text, weight_text }
@@ -99,12 +99,12 @@ pub view Verdict(ending: Ending) {
 }
 
 view MarkList(game: Cupboard) {
-  marks = mark(game, session.lesson.par)
+  marks = mark(game, session.puzzle.par)
 
   <ul class="marks">
     <Mark is_earned={marks.is_home} text="Back in his tank"/>
     <Mark is_earned={marks.has_spared_jars} text="No jar broken"/>
-    <Mark is_earned={marks.is_within_par} text="{short_length_text(session.lesson.par)} or less"/>
+    <Mark is_earned={marks.is_within_par} text="{short_length_text(session.puzzle.par)} or less"/>
   </ul>
 }
 

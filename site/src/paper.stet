@@ -1,11 +1,11 @@
-// A paper is a lesson or a quiz.
-import ./lessons/lesson { Lesson }
+// A paper says which lesson or quiz is meant.
 import ./lessons/syllabus { lessons }
+import ./play/puzzle { Puzzle }
 import ./quizzes/quiz { QuizNumber, quiz, quiz_count }
 
 pub type Paper = lesson(index: Int) | quiz(QuizNumber)
 
-pub fn Paper.contents(self) -> Lesson {
+pub fn Paper.puzzle(self) -> Puzzle {
   match self {
     :lesson(index) => lessons[index]
     :quiz(number) => quiz(number)

@@ -1,7 +1,7 @@
 // The stars that the browser keeps. The lessons' and the quizzes' are kept apart.
 import storage
-import ./lessons/marks { Report }
 import ./lessons/syllabus { lessons }
+import ./play/marks { Report }
 import ./quizzes/quiz { QuizNumber, quiz_count }
 import ./session
 

@@ -2,23 +2,23 @@
 import ./address
 import ./cards
 import ./charm
-import ./lessons/attempt { Attempt }
-import ./lessons/events { Event }
-import ./lessons/marks { Stars, mark }
 import ./paper { Paper }
+import ./play/attempt { Attempt }
+import ./play/events { Event }
+import ./play/marks { Stars, mark }
 import ./saved_stars
 
 pub var paper = address.paper_named() else Paper.lesson(saved_stars.lesson_to_do)
-pub live lesson = @paper.contents()
-pub var attempt = Attempt(@lesson)
+pub live puzzle = @paper.puzzle()
+pub var attempt = Attempt(@puzzle)
 pub var is_paused = false
 pub live ending = @attempt.game.ending()
 
-pub fn stars() -> Stars { mark(@attempt.game, @lesson.par).stars() }
+pub fn stars() -> Stars { mark(@attempt.game, @puzzle.par).stars() }
 
 pub fn begin(chosen: Paper) {
   @paper = chosen
-  @attempt = Attempt(@lesson)
+  @attempt = Attempt(@puzzle)
   @is_paused = false
   cards.close()
   charm.end_holds()
@@ -29,7 +29,7 @@ pub fn restart() { begin(@paper) }
 
 pub fn demonstrate() {
   restart()
-  @attempt = Attempt.demonstration(@lesson)
+  @attempt = Attempt.demonstration(@puzzle)
 }
 
 pub fn go_back() {

@@ -1,7 +1,7 @@
 // Every sound is a few sliding tones, so there are no files to load.
 import browser
 import storage
-import ./lessons/events { Event }
+import ./play/events { Event }
 import ./rules/measures { Length }
 
 live muting = storage.slot("muted", false)

@@ -5,7 +5,7 @@ import ./draw/brush { Pen }
 import ./draw/camera { Camera }
 import ./draw/room { draw_room }
 import ./draw/scene { draw_scene }
-import ./lessons/labels { labels_of }
+import ./play/labels { labels_of }
 import ./session
 
 pub view Stage() {

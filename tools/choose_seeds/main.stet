@@ -2,9 +2,9 @@
 // number, so replace that file only if the quizzes are meant to change.
 import parallel
 import /site/src/draw/plates { Plate, label_plates, weight_plates }
-import /site/src/lessons/labels { labels_of }
-import /site/src/lessons/lesson { Lesson }
-import /site/src/lessons/marks { mark }
+import /site/src/play/labels { labels_of }
+import /site/src/play/marks { mark }
+import /site/src/play/puzzle { Puzzle }
 import /site/src/quizzes/draft { Draft, draft }
 import /site/src/quizzes/quiz { quiz_count }
 import /site/src/quizzes/review { review }
@@ -56,7 +56,7 @@ fn adds_variety(next: Draft, chosen: [Draft]) -> Bool {
     and chosen.all(it => it.quiz.start.shelves != next.quiz.start.shelves)
 }
 
-fn needs_every_hold(quiz: Lesson) -> Bool {
+fn needs_every_hold(quiz: Puzzle) -> Bool {
   quiz.solution.all(left_out => {
     mark(quiz.played(quiz.solution.filter(cue => cue != left_out), 60), quiz.par).stars() < 3
   })

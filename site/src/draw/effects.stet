@@ -2,7 +2,7 @@
 // state.
 import browser
 import math { pi }
-import ../lessons/memory { Memory }
+import ../play/memory { Memory }
 import ../rules/body { Body }
 import ../rules/cupboard { Cupboard }
 import ../rules/shelf { Shelf }

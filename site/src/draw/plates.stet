@@ -1,6 +1,6 @@
 // The plates that the labels, his tag and the things' weights are written on. They make room for
 // one another, and in a small picture they're enlarged, so that they can be read.
-import ../lessons/labels { Label }
+import ../play/labels { Label }
 import ../rules/cupboard { Cupboard }
 import ../rules/measures { weight_text }
 import ../rules/space { cupboard_width }

@@ -1,10 +1,10 @@
 import random
-import ../lessons/games { attempt_after }
-import ../lessons/labels { labels_of }
-import ../lessons/lesson { Cue, Lesson, calls_for_charm }
-import ../lessons/marks { mark }
 import ../lessons/second_term { avalanche, final_exam, soft_landing }
 import ../lessons/syllabus { lessons }
+import ../play/games { attempt_after }
+import ../play/labels { labels_of }
+import ../play/marks { mark }
+import ../play/puzzle { Cue, Puzzle, calls_for_charm }
 import ../quizzes/quiz { quiz, quiz_count }
 import ../rules/space { tick_seconds }
 import ./camera { Camera }
@@ -103,7 +103,7 @@ test "a picture of one pixel still has a plate for each label" {
 }
 
 // The grams, the place and the font of each weight that has a plate as a lesson starts.
-fn enlarged(lesson: Lesson, least_font: F64) -> List<(Int, F64, F64, F64)> {
+fn enlarged(lesson: Puzzle, least_font: F64) -> List<(Int, F64, F64, F64)> {
   weight_plates(lesson.start, [], least_font, (text, font) => F64(text.size) * font * 0.5)
     .map(it => (Int(it.thing.grams), it.plate.x, it.plate.y, it.plate.font))
 }
@@ -195,9 +195,9 @@ fn expect_room_for_all(labels: [Label], least_font: F64, breadth: F64) {
 }
 
 // The player follows the solution for a while, and then holds, lets go and goes back at random.
-fn expect_room_all_through(lesson: Lesson, seed: Int) {
+fn expect_room_all_through(puzzle: Puzzle, seed: Int) {
   var dice = random.new(u64(seed)), is_held = false
-  var attempt = attempt_after(lesson, F64(dice.below(3600)) * tick_seconds, lesson.solution)
+  var attempt = attempt_after(puzzle, F64(dice.below(3600)) * tick_seconds, puzzle.solution)
   for _ in 0..60 {
     if dice.below(if is_held { 3 } else { 8 }) == 0 { is_held = not is_held }
     if dice.below(20) == 0 { _ = attempt.go_back() }

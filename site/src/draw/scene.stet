@@ -1,6 +1,6 @@
 // Everything that moves, from the back of the cupboard to the front.
 import browser
-import ../lessons/attempt { Attempt }
+import ../play/attempt { Attempt }
 import ../rules/cupboard { Cupboard }
 import ../rules/space { tick_seconds }
 import ../rules/thing { Thing }

@@ -1,5 +1,5 @@
 import browser
-import ../lessons/labels { Label, labels_of }
+import ../play/labels { Label, labels_of }
 import ../rules/cupboard { Cupboard }
 import ../rules/gap { Gap, narrow_gaps }
 import ../rules/measures { length_text, weight_text }

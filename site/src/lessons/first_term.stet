@@ -1,10 +1,10 @@
 // Each of these lessons brings in one idea.
+import ../play/puzzle { Cue, Puzzle }
 import ../rules/body { Tank }
 import ../rules/fittings { Fittings }
 import ../rules/shelf { Pivot }
-import ./lesson { Cue, Lesson }
 
-pub fn weak_spot() -> Lesson {
+pub fn weak_spot() -> Puzzle {
   var room = Fittings()
   room.oak(0, 0.0, 280.0)
   room.plank(0, 280.0, 520.0, 300)
@@ -16,7 +16,7 @@ pub fn weak_spot() -> Lesson {
   room.jars(2, [50.0, 750.0])
   room.jar_shelf(3, 0.0, 220.0)
   room.jar_shelf(4, 580.0, 800.0)
-  Lesson {
+  Puzzle {
     title: "A Weak Spot",
     brief: "The class newt is stuck on the cupboard, and the only spell we know makes him bigger. "
       + "Grow him until the pale board cracks, then let go.",
@@ -26,7 +26,7 @@ pub fn weak_spot() -> Lesson {
   }
 }
 
-pub fn twice_the_length() -> Lesson {
+pub fn twice_the_length() -> Puzzle {
   var room = Fittings()
   room.oak(0, 0.0, 160.0)
   room.plank(0, 160.0, 420.0, 790)
@@ -38,7 +38,7 @@ pub fn twice_the_length() -> Lesson {
   room.jars(2, [745.0])
   room.jar_shelf(3, 0.0, 230.0)
   room.jar_shelf(4, 570.0, 800.0)
-  Lesson {
+  Puzzle {
     title: "Twice the Length",
     brief: "Twice the length is eight times the weight. Break the board, but mind the gap below: "
       + "if he's longer than it's marked, he'll step right over it.",
@@ -48,7 +48,7 @@ pub fn twice_the_length() -> Lesson {
   }
 }
 
-pub fn between_the_jars() -> Lesson {
+pub fn between_the_jars() -> Puzzle {
   var room = Fittings()
   room.plank(0, 0.0, 240.0, 250)
   room.oak(0, 240.0, 800.0)
@@ -60,7 +60,7 @@ pub fn between_the_jars() -> Lesson {
   room.jars(2, [50.0, 115.0])
   room.jar_shelf(3, 570.0, 800.0)
   room.jar_shelf(4, 0.0, 170.0)
-  Lesson {
+  Puzzle {
     title: "Between the Jars",
     brief: "Grow him in stages. He has to slip between the two jars while he's slim, or he'll "
       + "shove them along in front of him.",
@@ -70,7 +70,7 @@ pub fn between_the_jars() -> Lesson {
   }
 }
 
-pub fn tipping_point() -> Lesson {
+pub fn tipping_point() -> Puzzle {
   var room = Fittings()
   room.oak(0, 0.0, 200.0)
   room.seesaw(0, 200.0, 520.0, Pivot { x: 290.0, dips: :right, balances: 300 })
@@ -83,7 +83,7 @@ pub fn tipping_point() -> Lesson {
   room.oak(3, 0.0, 330.0)
   room.oak(3, 440.0, 800.0)
   room.jar_shelf(4, 630.0, 800.0)
-  Lesson {
+  Puzzle {
     title: "Tipping Point",
     brief: "Blue boards turn on a pin. The farther out he walks, the more his weight counts, and "
       + "the label says what it takes at the very end.",
@@ -93,7 +93,7 @@ pub fn tipping_point() -> Lesson {
   }
 }
 
-pub fn pick_your_moment() -> Lesson {
+pub fn pick_your_moment() -> Puzzle {
   var room = Fittings()
   room.plank(0, 0.0, 800.0, 600)
   room.oak(1, 0.0, 400.0)
@@ -103,7 +103,7 @@ pub fn pick_your_moment() -> Lesson {
   room.jar_shelf(2, 0.0, 300.0)
   room.jar_shelf(3, 640.0, 800.0)
   room.jar_shelf(4, 0.0, 230.0)
-  Lesson {
+  Puzzle {
     title: "Pick Your Moment",
     brief: "He falls from wherever he's standing. Bring the board close to its limit, wait until "
       + "he's over the tank, and give him the last straw.",
@@ -113,7 +113,7 @@ pub fn pick_your_moment() -> Lesson {
   }
 }
 
-pub fn long_stride() -> Lesson {
+pub fn long_stride() -> Puzzle {
   var room = Fittings()
   room.plank(0, 0.0, 240.0, 200)
   room.oak(0, 240.0, 800.0)
@@ -125,7 +125,7 @@ pub fn long_stride() -> Lesson {
   room.oak(2, 560.0, 800.0)
   room.jar_shelf(3, 640.0, 800.0)
   room.jar_shelf(4, 0.0, 230.0)
-  Lesson {
+  Puzzle {
     title: "A Long Stride",
     brief: "Not every gap leads home. Make him long enough to step over the first, and keep him "
       + "short enough for the second.",

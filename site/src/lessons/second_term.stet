@@ -1,10 +1,10 @@
 // In these lessons, the weight of other things matters as much as his own.
+import ../play/puzzle { Cue, Puzzle }
 import ../rules/body { Tank }
 import ../rules/fittings { Fittings }
 import ../rules/shelf { Pivot }
-import ./lesson { Cue, Lesson }
 
-pub fn tread_lightly() -> Lesson {
+pub fn tread_lightly() -> Puzzle {
   var room = Fittings()
   room.oak(0, 0.0, 580.0)
   room.plank(0, 580.0, 800.0, 350)
@@ -16,7 +16,7 @@ pub fn tread_lightly() -> Lesson {
   room.put(:iron, 2, 325.0, 3000)
   room.jar_shelf(3, 630.0, 800.0)
   room.jar_shelf(4, 570.0, 800.0)
-  Lesson {
+  Puzzle {
     title: "Tread Lightly",
     brief: "A shelf carries everything on it, and each of these jars weighs 100 g. How much "
       + "does that leave for a newt?",
@@ -26,7 +26,7 @@ pub fn tread_lightly() -> Lesson {
   }
 }
 
-pub fn dead_weight() -> Lesson {
+pub fn dead_weight() -> Puzzle {
   var room = Fittings()
   room.oak(0, 0.0, 480.0)
   room.put(:iron, 0, 400.0, 500)
@@ -37,7 +37,7 @@ pub fn dead_weight() -> Lesson {
   room.jars(2, [50.0, 750.0])
   room.jar_shelf(3, 500.0, 800.0)
   room.jar_shelf(4, 630.0, 800.0)
-  Lesson {
+  Puzzle {
     title: "Dead Weight",
     brief: "He pushes anything lighter than himself. To break the long board alone he'd have to "
       + "outgrow the gap, so send some help down first.",
@@ -47,7 +47,7 @@ pub fn dead_weight() -> Lesson {
   }
 }
 
-pub fn soft_landing() -> Lesson {
+pub fn soft_landing() -> Puzzle {
   var room = Fittings()
   room.oak(0, 0.0, 100.0)
   room.oak(0, 170.0, 600.0)
@@ -59,7 +59,7 @@ pub fn soft_landing() -> Lesson {
   room.plank(3, 480.0, 800.0, 1400)
   room.jar_shelf(3, 0.0, 230.0)
   room.jar_shelf(4, 0.0, 300.0)
-  Lesson {
+  Puzzle {
     title: "Soft Landing",
     brief: "A jar is blocking the way down. It'll survive the fall if it lands on the cushion, so "
       + "think about which he should push first.",
@@ -73,7 +73,7 @@ pub fn soft_landing() -> Lesson {
   }
 }
 
-pub fn avalanche() -> Lesson {
+pub fn avalanche() -> Puzzle {
   var room = Fittings()
   room.oak(0, 0.0, 200.0)
   room.plank(0, 200.0, 480.0, 600)
@@ -87,7 +87,7 @@ pub fn avalanche() -> Lesson {
   room.jar_shelf(1, 680.0, 800.0)
   room.jar_shelf(3, 680.0, 800.0)
   room.jar_shelf(4, 570.0, 800.0)
-  Lesson {
+  Puzzle {
     title: "Avalanche",
     brief: "Whatever falls adds its weight to the next shelf. Do the sums before he sets foot on "
       + "the first board, and notice how small the tank is.",
@@ -97,7 +97,7 @@ pub fn avalanche() -> Lesson {
   }
 }
 
-pub fn counterweight() -> Lesson {
+pub fn counterweight() -> Puzzle {
   var room = Fittings()
   room.plank(0, 0.0, 230.0, 1000)
   room.put(:iron, 0, 140.0, 600, lane: :back)
@@ -112,7 +112,7 @@ pub fn counterweight() -> Lesson {
   room.plank(2, 630.0, 800.0, 700)
   room.jar_shelf(3, 0.0, 300.0)
   room.jar_shelf(4, 0.0, 170.0)
-  Lesson {
+  Puzzle {
     title: "Counterweight",
     brief: "This time the blue board mustn't tip. Something heavy on its other end would hold it "
       + "level while he crosses.",
@@ -126,7 +126,7 @@ pub fn counterweight() -> Lesson {
   }
 }
 
-pub fn final_exam() -> Lesson {
+pub fn final_exam() -> Puzzle {
   var room = Fittings()
   room.oak(0, 0.0, 240.0)
   room.seesaw(0, 240.0, 560.0, Pivot { x: 470.0, dips: :left, balances: 180 })
@@ -142,7 +142,7 @@ pub fn final_exam() -> Lesson {
   room.jar_shelf(3, 630.0, 800.0)
   room.plank(4, 270.0, 470.0, 2000)
   room.jar_shelf(4, 680.0, 800.0)
-  Lesson {
+  Puzzle {
     title: "The Final Exam",
     brief: "Tip, squeeze, crack, stride, tiptoe, shove and splash. The whole class is watching.",
     par: 230,

@@ -1,9 +1,9 @@
+import ../play/puzzle { Puzzle }
 import ./first_term
-import ./lesson { Lesson }
 import ./second_term
 
 // Saved stars go by a lesson's position here, so add new lessons at the end.
-pub const lessons: List<Lesson> = [
+pub const lessons: List<Puzzle> = [
   first_term.weak_spot(),
   first_term.twice_the_length(),
   first_term.between_the_jars(),

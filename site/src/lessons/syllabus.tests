@@ -1,6 +1,6 @@
-import ./games { LessonIndex }
-import ./lesson { Cue }
-import ./marks { mark }
+import ../play/games { LessonIndex }
+import ../play/marks { mark }
+import ../play/puzzle { Cue }
 
 // Saved stars go by these places, and other tests call a lesson by its name.
 test "the lessons keep their order" {

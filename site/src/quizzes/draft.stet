@@ -1,7 +1,7 @@
 // Makes a cupboard and its solution from a seed. It lays a row, plays the game so far to see where
 // he comes down, and lays the next row there. Many drafts are no good, which standards.stet finds
 // out.
-import ../lessons/lesson { Lesson, calls_for_charm }
+import ../play/puzzle { Puzzle, calls_for_charm }
 import ../rules/body { Tank, rim_y }
 import ../rules/cupboard { Cupboard }
 import ../rules/space { Side, row_height, tick_seconds, ticks_per_second }
@@ -11,7 +11,7 @@ import ./step { Step, route_of }
 import ./walk { Walk, far_wall }
 
 // `route` is the one that was intended, which the brief gives.
-pub data Draft { quiz: Lesson, route: List<Step> }
+pub data Draft { quiz: Puzzle, route: List<Step> }
 
 // This stands in for the tank until it's known where he comes down.
 const no_tank = Tank { left: 0.0, right: 0.0 }
@@ -34,7 +34,7 @@ pub fn draft(seed: Int, title: Str) -> Draft {
   furnish(edit plan, unfurnished)
   start = plan.room.finish(newt_x, facing, tank_under(edit plan, end.walker.body.x))
   (route, par) = (route_of(plan.steps), round_up(plan.length + 5, 5))
-  Draft { quiz: Lesson { title, brief: brief_for(route), par, solution: plan.cues, start }, route }
+  Draft { quiz: Puzzle { title, brief: brief_for(route), par, solution: plan.cues, start }, route }
 }
 
 fn pick_side(edit plan: Plan) -> Side {

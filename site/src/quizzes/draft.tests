@@ -1,4 +1,4 @@
-import ../lessons/marks { mark }
+import ../play/marks { mark }
 import ./review { review }
 
 test "a seed always gives the same draft, or else has no room for one" (seed: u32) {

@@ -1,5 +1,5 @@
 // The jars that are only there for show. They stand on oak, clear of all that falls in "Show me".
-import ../lessons/lesson { Cue, calls_for_charm }
+import ../play/puzzle { Cue, calls_for_charm }
 import ../rules/cupboard { Cupboard }
 import ../rules/fittings { oak_strength }
 import ../rules/space { cupboard_width, row_height }

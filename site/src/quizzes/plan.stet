@@ -2,7 +2,7 @@
 // "Show me" will have by then. Some set a limit on his length, and the others ask for more than the
 // last limit, so he has to grow in stages.
 import random { Rng }
-import ../lessons/lesson { Cue }
+import ../play/puzzle { Cue }
 import ../rules/fittings { Fittings, jar_grams }
 import ../rules/measures { Grams, shown_grams, specks, starting_length, weight_at }
 import ../rules/newt { Newt }

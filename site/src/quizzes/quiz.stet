@@ -1,4 +1,4 @@
-import ../lessons/lesson { Lesson }
+import ../play/puzzle { Puzzle }
 import ./draft { draft }
 
 pub const quiz_count = 999
@@ -9,7 +9,7 @@ pub type QuizNumber = Int where 1 <= it <= quiz_count
 const seed_lines: Str = embed "seeds.txt"
 const seeds = seed_lines.lines().map(line => line.to_int() else panic("a seed isn't a number"))
 
-pub fn quiz(number: QuizNumber) -> Lesson {
+pub fn quiz(number: QuizNumber) -> Puzzle {
   chosen = draft(seeds[number - 1], "Pop Quiz {number}") catch _ {
     panic("a quiz's seed has no draft")
   }

@@ -1,9 +1,9 @@
 import codec
 import sha256 { Sha256 }
-import ../lessons/attempt { Attempt }
-import ../lessons/labels { labels_of }
-import ../lessons/lesson { Cue }
-import ../lessons/marks { mark }
+import ../play/attempt { Attempt }
+import ../play/labels { labels_of }
+import ../play/marks { mark }
+import ../play/puzzle { Cue }
 import ./review { review }
 import ./standards { fault_in, grade_of }
 import ./step { Step }

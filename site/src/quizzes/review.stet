@@ -1,6 +1,6 @@
 // Watches a game, and says which steps it took. This knows nothing of how the cupboard was made.
-import ../lessons/events { events_between }
-import ../lessons/lesson { Lesson, calls_for_charm }
+import ../play/events { events_between }
+import ../play/puzzle { Puzzle, calls_for_charm }
 import ../rules/cupboard { Cupboard }
 import ../rules/fittings { oak_strength }
 import ../rules/gap { narrow_gaps }
@@ -10,11 +10,11 @@ import ./step { Step, route_of }
 pub data Review { route: List<Step>, holds: Int, risks_a_jar: Bool, end: Cupboard }
 
 // Watches "Show me" until it ends, or for a minute.
-pub fn review(lesson: Lesson) -> Review {
-  var game = copy lesson.start, notes = Notes {}, holds = 0, risks_a_jar = false
+pub fn review(puzzle: Puzzle) -> Review {
+  var game = copy puzzle.start, notes = Notes {}, holds = 0, risks_a_jar = false
   while game.ending() is none and game.ticks < 60 * ticks_per_second {
     before = copy game
-    game.tick(calls_for_charm(lesson.solution, game))
+    game.tick(calls_for_charm(puzzle.solution, game))
     notes.watch(before, game)
     if game.newt.is_growing() and not before.newt.is_growing() { holds += 1 }
     risks_a_jar = risks_a_jar or has_squeezed(before, game) or shares_pale_board_with_jar(game)

@@ -1,8 +1,8 @@
 import ../lessons/first_term { between_the_jars, long_stride, tipping_point, weak_spot }
-import ../lessons/lesson { Cue }
 import ../lessons/second_term { dead_weight, final_exam, tread_lightly }
+import ../play/puzzle { Cue }
 
-fn summary(lesson: Lesson) -> (Text, Int, Bool) {
+fn summary(lesson: Puzzle) -> (Text, Int, Bool) {
   seen = review(lesson)
   (seen.route.map(step => step.name).join(" "), seen.holds, seen.risks_a_jar)
 }
@@ -19,11 +19,11 @@ test "the lessons' routes, holds and risks are as their briefs describe" {
 
 test "a push isn't a step if the board below would have cracked without it" {
   // At 24 cm he's 1,383 g, and Dead Weight's board is marked 1,200 g.
-  heavy = Lesson { ..dead_weight(), solution: [Cue { at: 0.0, length: 240 }] }
+  heavy = Puzzle { ..dead_weight(), solution: [Cue { at: 0.0, length: 240 }] }
   expect summary(heavy).0 == "crack stride"
 }
 
 test "two cues that run together are one hold" {
   solution: List<Cue> = [Cue { at: 1.0, length: 130 }, Cue { at: 1.5, length: 147 }]
-  expect review(Lesson { ..weak_spot(), solution }).holds == 1
+  expect review(Puzzle { ..weak_spot(), solution }).holds == 1
 }

@@ -1,6 +1,6 @@
 // What each quiz has to live up to. Most of it is found out by playing.
-import ../lessons/lesson { Cue, Lesson, calls_for_charm }
-import ../lessons/marks { mark }
+import ../play/marks { mark }
+import ../play/puzzle { Cue, Puzzle, calls_for_charm }
 import ../rules/cupboard { Cupboard }
 import ../rules/measures { starting_length }
 import ../rules/shelf { Shelf }
@@ -33,7 +33,7 @@ pub type Fault =
   | won_by_holding_on
 
 // This leaves out `is_won_by_one_hold`, which takes a hundred games or so.
-pub fn fault_in(quiz: Lesson, grade: Grade) -> Fault? {
+pub fn fault_in(quiz: Puzzle, grade: Grade) -> Fault? {
   if is_bare(quiz.start) { return :bare }
   if has_overlap(quiz.start) { return :overlapping }
   if quiz.start.shelves.any(shelf => swings_too_far(shelf, quiz.start)) { return :swings_too_far }
@@ -53,7 +53,7 @@ pub fn fault_in(quiz: Lesson, grade: Grade) -> Fault? {
   if held.ending() is some(:wedged | :missed) { none } else { :won_by_holding_on }
 }
 
-fn is_fair(quiz: Lesson) -> Bool {
+fn is_fair(quiz: Puzzle) -> Bool {
   [(0.0, 0), (-0.2, 0), (0.2, 0), (0.0, 3)].all(((lateness, excess)) => {
     is_won_when_off(quiz, lateness, excess)
   })
@@ -61,14 +61,14 @@ fn is_fair(quiz: Lesson) -> Bool {
 
 // Whether the holds still earn three stars if they start some seconds late, and stop some
 // millimeters longer.
-pub fn is_won_when_off(quiz: Lesson, lateness: F64, excess: Int) -> Bool {
+pub fn is_won_when_off(quiz: Puzzle, lateness: F64, excess: Int) -> Bool {
   cues = quiz.solution.map(cue => Cue { at: cue.at + lateness, length: cue.length + excess })
   mark(quiz.played(cues, 45), quiz.par).stars() == 3
 }
 
 // Whether any single hold from that time earns three stars, however long he's then left. One that
 // goes past par could only do so if never letting go did.
-pub fn is_won_by_one_hold(quiz: Lesson, at: F64 = 0.0) -> Bool {
+pub fn is_won_by_one_hold(quiz: Puzzle, at: F64 = 0.0) -> Bool {
   for length in reverse starting_length + 1..=quiz.par {
     if mark(played_out(quiz, Cue { at, length }), quiz.par).stars() == 3 { return true }
   }
@@ -77,7 +77,7 @@ pub fn is_won_by_one_hold(quiz: Lesson, at: F64 = 0.0) -> Bool {
 }
 
 // Plays until the end, a broken jar, or he has paced there and back with nothing happening.
-fn played_out(quiz: Lesson, cue: Cue) -> Cupboard {
+fn played_out(quiz: Puzzle, cue: Cue) -> Cupboard {
   var game = copy quiz.start, idle_turns = 0
   while game.ending() is none and game.jars().broken == 0 and idle_turns < 3 {
     facing = copy game.walker.facing

@@ -6,7 +6,7 @@ import ../rules/shelf { Pivot }
 
 const exam = final_exam()
 
-fn exam_with(shelves: [Shelf], things: [Thing]) -> Lesson {
+fn exam_with(shelves: [Shelf], things: [Thing]) -> Puzzle {
   old_start = exam.start
   start = Cupboard(
     old_start.walker,
@@ -14,7 +14,7 @@ fn exam_with(shelves: [Shelf], things: [Thing]) -> Lesson {
     old_start.things + things,
     old_start.tank,
   )
-  Lesson { ..exam, start }
+  Puzzle { ..exam, start }
 }
 
 fn book_on(shelf: Int, x: F64) -> Thing {
@@ -31,19 +31,19 @@ test grade_of {
 
 test "The Final Exam is hard enough, and earlier lessons aren't" {
   expect fault_in(exam, :hard) is none
-  expect fault_in(Lesson { ..between_the_jars(), par: 200 }, :middling) is none
+  expect fault_in(Puzzle { ..between_the_jars(), par: 200 }, :middling) is none
   expect fault_in(weak_spot(), :easy) == :too_few_kinds
   expect fault_in(between_the_jars(), :hard) == :too_few_kinds
   expect fault_in(long_stride(), :easy) is none
     and fault_in(long_stride(), :middling) == :risks_no_jar
-  at_once = Lesson { ..long_stride(), solution: [Cue { at: 0.2, length: 184 }] }
+  at_once = Puzzle { ..long_stride(), solution: [Cue { at: 0.2, length: 184 }] }
   expect fault_in(at_once, :middling) == :too_few_holds
 }
 
 test "par has to be from 3 mm to 1 cm above where the demonstration finishes" {
-  expect fault_in(Lesson { ..exam, par: each(228, 235) }, :hard) is none
-  expect fault_in(Lesson { ..exam, par: 227 }, :hard) == :unfair
-  expect fault_in(Lesson { ..exam, par: 236 }, :hard) == :loose_par
+  expect fault_in(Puzzle { ..exam, par: each(228, 235) }, :hard) is none
+  expect fault_in(Puzzle { ..exam, par: 227 }, :hard) == :unfair
+  expect fault_in(Puzzle { ..exam, par: 236 }, :hard) == :loose_par
 }
 
 test "an untidy cupboard is refused" {

@@ -3,7 +3,7 @@ import ../rules/cupboard { Cupboard }
 import ../rules/space { tick_seconds }
 import ./attempt { Attempt }
 import ./events { Event }
-import ./lesson { Cue, Lesson, calls_for_charm }
+import ./puzzle { Cue, Puzzle, calls_for_charm }
 import ./remark { Remark }
 
 pub type LessonIndex = Int where 0 <= it < 12
@@ -14,7 +14,7 @@ pub type QuizSeconds = Int where 0 <= it <= 30
 
 // An attempt that starts from any state of a game.
 pub fn attempt_from(game: Cupboard) -> Attempt {
-  Attempt(Lesson { title: "", brief: "", par: 100, solution: [], start: game })
+  Attempt(Puzzle { title: "", brief: "", par: 100, solution: [], start: game })
 }
 
 pub fn tick(edit attempt: Attempt, is_held: Bool) -> List<Event> {
@@ -38,8 +38,8 @@ pub fn play_until(edit attempt: Attempt, seconds: F64, cues: [Cue]) -> List<Rema
 }
 
 // A fresh attempt, once `play_until` has played it.
-pub fn attempt_after(lesson: Lesson, seconds: F64, cues: [Cue]) -> Attempt {
-  var attempt = Attempt(lesson)
+pub fn attempt_after(puzzle: Puzzle, seconds: F64, cues: [Cue]) -> Attempt {
+  var attempt = Attempt(puzzle)
   _ = play_until(edit attempt, seconds, cues)
   attempt
 }

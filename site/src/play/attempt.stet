@@ -1,11 +1,11 @@
-// One go at one lesson. This turns the page's frames into the game's ticks.
+// One go at one puzzle. This turns the page's frames into the game's ticks.
 import ../rules/cupboard { Cupboard, is_as_it_was, is_same_cupboard }
 import ../rules/dead_end { is_dead_end }
 import ../rules/space { tick_seconds }
 import ./events { Event, events_between }
-import ./lesson { Cue, Lesson, calls_for_charm }
 import ./memory { Memory, remember }
 import ./pacing { Pacing }
+import ./puzzle { Cue, Puzzle, calls_for_charm }
 import ./remark { Remark }
 import ./trail { Trail }
 
@@ -33,17 +33,17 @@ pub type Attempt {
   // No other remark hides that he's stuck.
   claim if @pacing.is_stuck { @remark == :stuck }
 
-pub fn Attempt.new(lesson: Lesson) -> Attempt {
-  claim identical(result.game, lesson.start)
+pub fn Attempt.new(puzzle: Puzzle) -> Attempt {
+  claim identical(result.game, puzzle.start)
   claim result.script.is_empty() and result.unspent_taps == 0
-  claim identical(result.trail.start, lesson.start) and result.trail.landings.is_empty()
+  claim identical(result.trail.start, puzzle.start) and result.trail.landings.is_empty()
 
-  Attempt { game: lesson.start, trail: Trail(lesson.start) }
+  Attempt { game: puzzle.start, trail: Trail(puzzle.start) }
 }
 
-// An attempt that plays the lesson's solution by itself.
-pub fn Attempt.demonstration(lesson: Lesson) -> Attempt {
-  Attempt { ..Attempt(lesson), script: lesson.solution, remark: :watch }
+// An attempt that plays the puzzle's solution by itself.
+pub fn Attempt.demonstration(puzzle: Puzzle) -> Attempt {
+  Attempt { ..Attempt(puzzle), script: puzzle.solution, remark: :watch }
 }
 
 pub fn Attempt.is_demonstration(self) -> Bool { not @script.is_empty() }

@@ -1,9 +1,9 @@
+import ../lessons/first_term { weak_spot }
+import ../lessons/second_term { avalanche }
+import ../lessons/syllabus { lessons }
 import ../rules/fittings { Fittings }
-import ./first_term { weak_spot }
 import ./games { attempt_from, pass_ticks }
 import ./marks { mark }
-import ./second_term { avalanche }
-import ./syllabus { lessons }
 
 // These are in ticks. No tick need pass between two presses, as in a pause or a slow frame.
 type TapTicks = Int where 0 <= it <= 24

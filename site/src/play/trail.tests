@@ -1,17 +1,17 @@
+import ../lessons/first_term { long_stride, tipping_point, twice_the_length, weak_spot }
+import ../lessons/second_term { avalanche, tread_lightly }
+import ../lessons/syllabus { lessons }
 import ../quizzes/quiz { QuizNumber, quiz }
 import ../rules/cupboard { Cupboard }
 import ../rules/space { tick_seconds }
 import ../rules/thing { Tally }
 import ./attempt { Attempt }
-import ./first_term { long_stride, tipping_point, twice_the_length, weak_spot }
 import ./games {
   LessonIndex, LessonSeconds, QuizSeconds, attempt_after, pass_ticks, play_until, tick,
 }
 import ./labels { labels_of }
-import ./lesson { Cue, Lesson, calls_for_charm }
 import ./marks { mark }
-import ./second_term { avalanche, tread_lightly }
-import ./syllabus { lessons }
+import ./puzzle { Cue, Puzzle, calls_for_charm }
 
 // Leaves him alone, and returns how many seconds passed, to a tenth.
 fn seconds_until(edit attempt: Attempt, is_done: fn(Attempt) -> Bool) -> Text {
@@ -58,10 +58,10 @@ fn film_tick(edit attempt: Attempt, edit film: Film, is_charmed: Bool) {
   film.is_wound_back = false
 }
 
-fn expect_back_matches_film(lesson: Lesson, followed: Int, moves: Moves) {
-  var attempt = Attempt(lesson), film = Film { frames: [lesson.start] }
+fn expect_back_matches_film(puzzle: Puzzle, followed: Int, moves: Moves) {
+  var attempt = Attempt(puzzle), film = Film { frames: [puzzle.start] }
   for _ in 0..followed * 120 {
-    film_tick(edit attempt, edit film, calls_for_charm(lesson.solution, attempt.game))
+    film_tick(edit attempt, edit film, calls_for_charm(puzzle.solution, attempt.game))
   }
 
   for move in moves {
@@ -76,14 +76,14 @@ fn expect_back_matches_film(lesson: Lesson, followed: Int, moves: Moves) {
       (now, then) = (attempt.game, film.frames[film.frames.size - 1])
       expect (now.walker, now.shelves, now.things) == (then.walker, then.shelves, then.things)
       expect now.newt.length == length
-      expect attempt.remark == if length > lesson.start.tank.fits() { :too_long } else { :resume }
+      expect attempt.remark == if length > puzzle.start.tank.fits() { :too_long } else { :resume }
     }
   }
 
   // He may now be longer than he could have been in that place, and the game must still end.
   _ = attempt.advance(40.0, true)
   jars = attempt.game.jars()
-  expect attempt.game.ending() is not none and jars.whole + jars.broken == lesson.start.jars().whole
+  expect attempt.game.ending() is not none and jars.whole + jars.broken == puzzle.start.jars().whole
 }
 
 test "in A Long Stride, Back from the floor lets him try the gap again, as often as he likes" {

@@ -1,8 +1,8 @@
+import ../lessons/first_term { long_stride, tipping_point }
+import ../lessons/second_term { counterweight, final_exam }
 import ../rules/body { Tank }
 import ../rules/fittings { Fittings }
 import ../rules/shelf { Pivot }
-import ./first_term { long_stride, tipping_point }
-import ./second_term { counterweight, final_exam }
 
 test "every limit in the final exam is labeled, from the top down" {
   expect labels_of(final_exam().start).map(label => "{label.subject}: {label.text}") == [

@@ -1,8 +1,8 @@
+import ../lessons/first_term { twice_the_length }
+import ../lessons/second_term { avalanche, dead_weight, soft_landing, tread_lightly }
 import ./attempt { Attempt }
-import ./first_term { twice_the_length }
 import ./games { play_until }
-import ./lesson { Cue }
-import ./second_term { avalanche, dead_weight, soft_landing, tread_lightly }
+import ./puzzle { Cue }
 
 test "each crack in the avalanche is explained by the load that had built up" {
   // He's 633.2 g, and the things that he brings down are 400, 500 and 600 g.

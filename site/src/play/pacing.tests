@@ -1,17 +1,17 @@
+import ../lessons/first_term { pick_your_moment, twice_the_length, weak_spot }
+import ../lessons/second_term { dead_weight, final_exam, soft_landing }
+import ../lessons/syllabus { lessons }
 import ../quizzes/quiz { QuizNumber, quiz }
 import ../rules/cupboard { Cupboard }
 import ../rules/fittings { Fittings }
 import ../rules/measures { specks }
 import ./attempt { Attempt }
-import ./first_term { pick_your_moment, twice_the_length, weak_spot }
 import ./games {
   LessonIndex, LessonSeconds, QuizSeconds, attempt_after, attempt_from, pass_ticks, play_until,
   tick,
 }
-import ./lesson { Cue, Lesson, calls_for_charm }
 import ./marks { mark }
-import ./second_term { dead_weight, final_exam, soft_landing }
-import ./syllabus { lessons }
+import ./puzzle { Cue, Puzzle, calls_for_charm }
 
 // This finds out by playing. He paces there and back at each length in turn, a tap at a time.
 fn is_stranded(start: Cupboard) -> Bool {
@@ -44,8 +44,8 @@ fn is_still(start: Cupboard) -> Bool {
 type Presses = List<(u8, u8)> where it.size <= 3
 
 // A player follows the solution for some seconds, and then makes presses of their own.
-fn astray(lesson: Lesson, followed: Int, presses: Presses) -> Cupboard {
-  var game = lesson.played(lesson.solution, followed)
+fn astray(puzzle: Puzzle, followed: Int, presses: Presses) -> Cupboard {
+  var game = puzzle.played(puzzle.solution, followed)
   for (waited, held) in presses {
     for _ in 0..Int(waited) * 4 { game.tick(false) }
     for _ in 0..Int(held) * 2 { game.tick(true) }
