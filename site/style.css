@@ -131,11 +131,11 @@ dialog footer { justify-content: center }
   .marks .earned svg { animation: none }
 }
 
-.syllabus { width: min(42rem, 94vw); max-width: none }
-.syllabus ol { display: grid; grid-template-columns: repeat(auto-fill, minmax(min(11rem, 45%), 1fr)); gap: 0.5rem; margin: 1.1rem 0 0; padding: 0; list-style: none }
-.syllabus li { margin: 0 }
-.syllabus li button { flex-direction: column; gap: 0.1rem; width: 100%; height: 100%; padding: 0.6rem 0.3rem; background: #252a4d; white-space: normal }
-.syllabus .current { box-shadow: inset 0 0 0 2px var(--gold) }
+.report { width: min(42rem, 94vw); max-width: none }
+.report ol { display: grid; grid-template-columns: repeat(auto-fill, minmax(min(11rem, 45%), 1fr)); gap: 0.5rem; margin: 1.1rem 0 0; padding: 0; list-style: none }
+.report li { margin: 0 }
+.report li button { flex-direction: column; gap: 0.1rem; width: 100%; height: 100%; padding: 0.6rem 0.3rem; background: #252a4d; white-space: normal }
+.report .current { box-shadow: inset 0 0 0 2px var(--gold) }
 .stars { color: var(--gold); font-size: 1.3rem; letter-spacing: 0.1em }
 
 .quizzes { margin-top: 1rem; padding-top: 0.5rem; border-top: 1px solid #4a4f80 }
@@ -144,7 +144,7 @@ dialog footer { justify-content: center }
 .quizzes form { margin: 0 }
 .quizzes input { width: 5.5rem; font-size: 1rem; text-align: center }
 .quizzes .refusal { min-height: 1.5em; color: #f3a59c; font-size: 0.9rem }
-.syllabus footer { margin-top: 0.3rem }
+.report footer { margin-top: 0.3rem }
 
 /* Where the six buttons may not fit in one row, they make two rows of three. */
 @container (max-width: 17rem) {

@@ -1,5 +1,5 @@
 import ./blackboard { Blackboard }
-import ./cards { Syllabus, Verdict }
+import ./cards { Report, Verdict }
 import ./charm { CharmButton }
 import ./frames
 import ./gauges { Gauges }
@@ -32,6 +32,6 @@ view Page() {
       <Toolbar/>
     </section>
     if cards.open_card is some(:verdict(ending)) { <Verdict ending={ending}/> }
-    if cards.open_card == :syllabus { <Syllabus/> }
+    if cards.open_card == :report { <Report/> }
   </main>
 }

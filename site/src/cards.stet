@@ -14,7 +14,7 @@ import ./session
 import ./sound
 import ./toolbar
 
-pub type Card = verdict(Ending) | syllabus
+pub type Card = verdict(Ending) | report
 
 pub var open_card: Card? = none
 
@@ -23,7 +23,7 @@ fn open(card: Card) {
   charm.end_holds()
 }
 
-pub fn show_syllabus() { open(:syllabus) }
+pub fn show_report() { open(:report) }
 
 pub fn close() { @open_card = none }
 
@@ -92,7 +92,7 @@ pub view Verdict(ending: Ending) {
           if next is :quiz(_) { "Next quiz" } else { "Next lesson" }
         </button>
       } else if @has_passed {
-        <button class="primary" autofocus on.click={show_syllabus()}>"See your report"</button>
+        <button class="primary" autofocus on.click={show_report()}>"See your report"</button>
       }
     </footer>
   </dialog.AlertDialog>
@@ -117,12 +117,12 @@ view Mark(is_earned: Bool, text: Str) {
   </li>
 }
 
-pub view Syllabus() {
+pub view Report() {
   <dialog.Dialog
-    class="syllabus"
+    class="report"
     aria-label="Choose a lesson"
     on.close={close()}
-    on.click={double_click.hear_click(event, @open_card != :syllabus)}
+    on.click={double_click.hear_click(event, @open_card != :report)}
     on.keydown={press_on_card(event)}
   >
     <h2>"Your report"</h2>

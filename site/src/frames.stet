@@ -4,7 +4,7 @@ import ./session
 import ./sound
 
 task play {
-  run while not session.is_paused and cards.open_card != :syllabus
+  run while not session.is_paused and cards.open_card != :report
 
   var last_frame = await Window.next_frame()
   loop {

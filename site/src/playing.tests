@@ -42,7 +42,7 @@ pub fn is_orange(color: TestColor) -> Bool { color.r > 180 and color.b < 110 and
 
 pub fn choose(tab: BrowserTab, title: Str) {
   tab.click("Lessons")
-  tab.click(css(".syllabus button", showing: title))
+  tab.click(css(".report button", showing: title))
 }
 
 pub fn choose_quiz(tab: BrowserTab, number: QuizNumber) {

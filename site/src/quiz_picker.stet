@@ -6,7 +6,7 @@ import ./session
 pub view QuizPicker() {
   var typed = ""
   var is_refused = false
-  live report = saved_stars.of_quizzes
+  live book = saved_stars.of_quizzes
 
   fn open_typed() {
     match read_quiz_number(@typed) {
@@ -16,7 +16,7 @@ pub view QuizPicker() {
   }
 
   <section class="quizzes" aria-label="Pop quizzes">
-    <p>"Quizzes passed: {@report.passed(quiz_count)}. Quiz stars: {@report.total(quiz_count)}."</p>
+    <p>"Quizzes passed: {@book.passed(quiz_count)}. Quiz stars: {@book.total(quiz_count)}."</p>
     <div class="row">
       <button
         class="primary"

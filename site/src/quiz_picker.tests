@@ -1,4 +1,4 @@
-import test_tabs { css, open_tab, wait }
+import test_tabs { css, open_tab }
 import ./playing {
   await_verdict, choose_quiz, hold_for, is_growing, length_shown, open_game, open_with, title,
   win_quiz,
@@ -44,7 +44,7 @@ test "a lesson's stars aren't given to a quiz, though one was open before it" {
   tab = open_with(quizzes: `{"best":[[9,1]]}`)
   choose_quiz(tab, 10)
   tab.click("Lessons")
-  tab.click(css(".syllabus button", showing: "Avalanche"))
+  tab.click(css(".report button", showing: "Avalanche"))
   hold_for(tab, 2500ms)
   _ = await_verdict(tab)
   expect tab.stored(:local, "report") == `{"best":[[9,3]]}`

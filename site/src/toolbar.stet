@@ -34,7 +34,7 @@ fn run(id: Action) {
     :back => session.go_back()
     :pause => session.toggle_pause()
     :demonstrate => session.demonstrate()
-    :lessons => cards.show_syllabus()
+    :lessons => cards.show_report()
     :mute => sound.toggle()
   }
 }

@@ -1,4 +1,3 @@
-import json { Json }
 import ../rules/cupboard { Cupboard }
 import ../rules/measures { Length }
 
@@ -31,38 +30,4 @@ pub fn Marks.stars(self) -> Stars {
   claim result == Int(@is_home) + Int(@has_spared_jars) + Int(@is_within_par)
 
   [@is_home, @has_spared_jars, @is_within_par].count(is_earned => is_earned)
-}
-
-// The most stars that one game has earned in each lesson, by the lesson's position. The quizzes
-// have one of these too.
-pub data Report { best: Map<Int, Stars> = Map() }
-pub Report is Json
-
-pub fn Report.stars(self, lesson: Int) -> Stars { @best.get(lesson) else 0 }
-
-pub fn Report.record(edit self, lesson: Int, stars: Stars) {
-  claim @stars(lesson) == max(stars, old @stars(lesson))
-  claim every other: Int { other == lesson or @stars(other) == (old self).stars(other) }
-
-  if stars > @stars(lesson) { @best[lesson] = stars }
-}
-
-pub fn Report.total(self, lesson_count: Size) -> Int {
-  List.filled_by(lesson_count, lesson => Int(@stars(lesson))).sum()
-}
-
-// One star is a pass.
-pub fn Report.passed(self, lesson_count: Size) -> Int {
-  List.filled_by(lesson_count, lesson => @stars(lesson)).count(stars => stars > 0)
-}
-
-pub fn Report.first_unfinished(self, lesson_count: Size) -> Int? {
-  claim if result is some(it) { 0 <= it < lesson_count and @stars(it) == 0 }
-  claim every earlier in 0..(result else lesson_count) { @stars(earlier) > 0 }
-
-  for lesson in 0..lesson_count {
-    if @stars(lesson) == 0 { return lesson }
-  }
-
-  none
 }

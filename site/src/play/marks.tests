@@ -20,16 +20,3 @@ test "the splash, the jars and par each earn a star" {
   expect mark(finished(100.0, 400.0), 142).stars() == 1
   expect mark(finished(700.0, 650.0), 143).stars() == 0
 }
-
-test "the report keeps the best game, and knows where to carry on" {
-  var report = Report {}
-  expect report.total(3) == 0 and report.first_unfinished(3) == 0
-  report.record(0, 3)
-  report.record(0, 1)
-  report.record(2, 2)
-  expect report.total(3) == 5 and report.first_unfinished(3) == 1
-  expect report.passed(3) == 2
-  report.record(1, 1)
-  expect report.passed(3) == 3
-  expect report.first_unfinished(3) is none
-}

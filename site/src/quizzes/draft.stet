@@ -27,7 +27,7 @@ pub fn draft(seed: Int, title: Str) -> Draft {
     barrier_x = lay_row(edit plan, row, game, barrier_x)
   }
 
-  if plan.has_shoved { fail NoRoom {} }
+  if plan.needs_board_under { fail NoRoom {} }
 
   unfurnished = plan.room.finish(newt_x, facing, no_tank)
   end = fallen_to(rim_y, unfurnished, plan)
@@ -68,7 +68,7 @@ fn lay_row(edit plan: Plan, row: Int, game: Cupboard, barrier_x: F64?) -> F64? {
   walk.arrive(x, facing, plan.length, seconds)
   plan.wait_until(seconds)
   var next_barrier_x: F64? = none
-  if plan.has_shoved and fallen is some(thing) {
+  if plan.needs_board_under and fallen is some(thing) {
     plan.add_board_under(edit walk, thing)
   } else {
     if walk.end - walk.next > 330 and plan.one_in(2) { add_jars_to_pass(edit plan, edit walk) }

@@ -24,9 +24,11 @@ pub type Plan {
   pub readonly cues: List<Cue> = [],
   pub readonly steps: List<Step> = [],
   pub readonly length: Int = starting_length,
-  pub readonly has_shoved: Bool = false,  // What he pushed off has no board to land on yet.
-  limit: Int = starting_length,           // The last limit on his length that he passed.
-  free_at: F64 = 0.5,                     // When he can next be grown, in seconds.
+  limit: Int = starting_length,  // The last limit on his length that he passed.
+  free_at: F64 = 0.5,            // When he can next be grown, in seconds.
+
+  // Whether he has shoved a thing off that has no board to land on yet.
+  pub readonly needs_board_under: Bool = false,
 }
 
 pub fn Plan.new(seed: Int) -> Plan { Plan { rng: random.new(seed) } }
@@ -99,7 +101,7 @@ pub fn Plan.add_shove(edit self, edit walk: Walk) {
   place = @place_for(walk, 340) + 90
   walk.put(kind, place, Grams(@grow_for_weight()), :middle)
   @steps.push(:shove)
-  @has_shoved = true
+  @needs_board_under = true
 
   (edge, fits) = (place + @pick(55, 70), round_up(@length + @pick(4, 14), 10))
   is_gap_possible = F64(fits / 2) > kind.width + 5.0 and edge + fits / 2 <= walk.end - shortest_oak
@@ -117,7 +119,7 @@ pub fn Plan.add_shove(edit self, edit walk: Walk) {
 pub fn Plan.add_board_under(edit self, edit walk: Walk, thing: Thing) {
   (place, grams) = (walk.place_of(thing.body.x), Int(thing.grams))
   first = max(walk.back, shortest_oak)
-  @has_shoved = false
+  @needs_board_under = false
   his_share = if @one_in(2) {
     @grow_for_weight()
   } else {
