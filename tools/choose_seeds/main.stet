@@ -1,6 +1,7 @@
 // Prints site/src/quizzes/seeds.txt, by trying each seed in turn. Players pass quizzes on by
 // number, so replace that file only if the quizzes are meant to change.
 import parallel
+import /site/src/draw/guessed_width { guessed_width }
 import /site/src/draw/plates { Plate, label_plates, weight_plates }
 import /site/src/play/labels { labels_of }
 import /site/src/play/marks { mark }
@@ -62,15 +63,14 @@ fn needs_every_hold(quiz: Puzzle) -> Bool {
   })
 }
 
-// A letter is `breadth` times as wide as its font is high.
 fn reads_well_on_a_phone(start: Cupboard) -> Bool {
   [32.0, 38.0, 44.0].all(font => [0.42, 0.46, 0.5].all(breadth => reads_well(start, font, breadth)))
 }
 
-// No plate has to stray from what it's about, or covers another, or a blue board's pin.
+// No plate has to stray from what it's about, or covers a blue board's pin.
 fn reads_well(start: Cupboard, font: F64, breadth: F64) -> Bool {
   labels = labels_of(start)
-  plates = label_plates(labels, font, (label, size) => F64(label.text.size) * size * breadth)
+  plates = label_plates(labels, font, (text, size) => guessed_width(text, size, breadth))
   pins = start.shelves.filter_map(shelf => {
     shelf.pivot.map(pivot => Plate { x: pivot.x, y: shelf.y + 33.0, width: 16.0, font: 6.0 })
   })
@@ -79,10 +79,9 @@ fn reads_well(start: Cupboard, font: F64, breadth: F64) -> Bool {
     label = labels[index]
     is_near = plate.x.is_near(label.x, plate.width / 4.0) and plate.top().is_near(label.y, 45.0)
     if not is_near or pins.any(pin => plate.covers(pin)) { return false }
-    if plates[..index].any(other => plate.covers(other)) { return false }
   }
 
-  weight_plates(start, plates, font, (text, size) => F64(text.size) * size * breadth).all(it => {
+  weight_plates(start, plates, font, (text, size) => guessed_width(text, size, breadth)).all(it => {
     it.plate.x == it.thing.body.x and it.plate.y < it.thing.body.y
   })
 }

@@ -32,12 +32,8 @@ pub fn tag_plate(game: Cupboard, least_font: F64) -> Plate {
 }
 
 // There's a plate for each label. They're enlarged downward, so that they don't hide their boards.
-// `measure` gives the width of a label's writing in a font.
-pub fn label_plates(
-  labels: [Label],
-  least_font: F64,
-  measure: fn(Label, F64) -> F64,
-) -> List<Plate> {
+// `measure` gives the width of some writing in a font.
+pub fn label_plates(labels: [Label], least_font: F64, measure: fn(Str, F64) -> F64) -> List<Plate> {
   claim result.size == labels.size
   claim every later in 0..result.size {
     every earlier in 0..later { not result[later].covers(result[earlier]) }
@@ -46,11 +42,14 @@ pub fn label_plates(
   font = max(label_font, least_font)
   var wanted = List<Plate>()
   for label in labels {
-    writing = measure(label, font)
+    writing = measure(label.writing(), font)
     added_width = writing * (1.0 - label_font / font)
     x = label.x + (label.spreads?.sign else 0.0) * added_width / 2.0
     y = label.y + (font - label_font) / 2.0
     plate = Plate { x, y, width: writing + 22.0, font }
+
+    // Only enlarging a label is a reason to pull it into view. At its usual size it has to stay
+    // where it hangs unless it meets another, even if that's partly beyond the view's edge.
     wanted.push(if font == label_font { plate } else { plate.kept_in_view() })
   }
 

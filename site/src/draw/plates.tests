@@ -8,12 +8,25 @@ import ../play/puzzle { Cue, Puzzle, calls_for_charm }
 import ../quizzes/quiz { quiz, quiz_count }
 import ../rules/space { tick_seconds }
 import ./camera { Camera }
+import ./guessed_width { guessed_width }
 
-// A letter is `breadth` times as wide as its font is high. In Arial, that's about 0.46.
+fn label_plates_of(labels: [Label], least_font: F64, breadth: F64) -> List<Plate> {
+  label_plates(labels, least_font, (text, font) => guessed_width(text, font, breadth))
+}
+
+fn weight_plates_of(
+  game: Cupboard,
+  placed: [Plate],
+  least_font: F64,
+  breadth: F64,
+) -> List<WeightPlate> {
+  weight_plates(game, placed, least_font, (text, font) => guessed_width(text, font, breadth))
+}
+
+// The labels' plates come first, then the weights', and his tag last.
 fn plates_of(game: Cupboard, least_font: F64, breadth: F64) -> List<Plate> {
-  labels =
-    label_plates(labels_of(game), least_font, (it, font) => F64(it.text.size) * font * breadth)
-  weights = weight_plates(game, labels, least_font, (text, font) => F64(text.size) * font * breadth)
+  labels = label_plates_of(labels_of(game), least_font, breadth)
+  weights = weight_plates_of(game, labels, least_font, breadth)
   labels + weights.map(weight => weight.plate) + [tag_plate(game, least_font)]
 }
 
@@ -104,7 +117,7 @@ test "a picture of one pixel still has a plate for each label" {
 
 // The grams, the place and the font of each weight that has a plate as a lesson starts.
 fn enlarged(lesson: Puzzle, least_font: F64) -> List<(Int, F64, F64, F64)> {
-  weight_plates(lesson.start, [], least_font, (text, font) => F64(text.size) * font * 0.5)
+  weight_plates_of(lesson.start, [], least_font, 0.5)
     .map(it => (Int(it.thing.grams), it.plate.x, it.plate.y, it.plate.font))
 }
 
@@ -140,17 +153,10 @@ test "on a small phone, each quiz's labels and weights stay apart all through it
   expect crowded == Set<Int>()
 }
 
-// A crossed-out label has two more letters.
-fn plates_for(labels: [Label], least_font: F64, breadth: F64) -> List<Plate> {
-  label_plates(labels, least_font, (it, font) => {
-    F64(it.text.size + if it.limit == :length(true) { 2 } else { 0 }) * font * breadth
-  })
-}
-
 fn desktop_plate(game: Cupboard, text: Str) -> Plate {
   labels = labels_of(game)
   index = labels.find_where(it => it.text.ends_with(text)) else panic("no label says that")
-  plates_for(labels, Camera.fitting(1280.0, 800.0).least_font(1.0), 0.46)[index]
+  label_plates_of(labels, Camera.fitting(1280.0, 800.0).least_font(1.0), 0.46)[index]
 }
 
 test "on a desktop, a pair that he has shoved onto a board doesn't hide that board's label" {
@@ -179,8 +185,8 @@ test "on a desktop, a pair's label doesn't hide that of oak that's overloaded af
 
 // A label's own place is where it would be if there were no others.
 fn expect_room_for_all(labels: [Label], least_font: F64, breadth: F64) {
-  plates = plates_for(labels, least_font, breadth)
-  own_places = labels.map(label => plates_for([label], least_font, breadth)[0])
+  plates = label_plates_of(labels, least_font, breadth)
+  own_places = labels.map(label => label_plates_of([label], least_font, breadth)[0])
   for index, plate in plates {
     expect plates[..index].all(other => are_apart(plate, other))
     if plate != own_places[index] {
@@ -219,12 +225,18 @@ fn label_at(x: F64, y: F64) -> Label {
   Label { subject: "Board", text: "100 of 1,000 g", x, y, limit: :weight(0.1) }
 }
 
+test "a label that overhangs the view's edge is pulled in only when it's enlarged" {
+  labels = [label_at(0.0, 300.0)]
+  expect label_plates_of(labels, 23.0, 0.46)[0].x == 0.0
+  expect is_in_view(label_plates_of(labels, 24.0, 0.46)[0])
+}
+
 test "a label that makes room doesn't take the place of one that met no other" {
   least_font = each(15.0, 41.0)
   below = 300.0 + 1.6 * (max(least_font, 23.0) + 10.0)
   labels = [label_at(400.0, 300.0), label_at(400.0, 316.0), label_at(400.0, below + 16.0)]
-  plates = plates_for(labels, least_font, 0.46)
-  expect plates[2] == plates_for(labels[2..], least_font, 0.46)[0]
+  plates = label_plates_of(labels, least_font, 0.46)
+  expect plates[2] == label_plates_of(labels[2..], least_font, 0.46)[0]
   expect are_apart(plates[1], plates[0]) and are_apart(plates[1], plates[2])
 }
 
@@ -233,7 +245,7 @@ test "however many labels there are, and wherever, none covers another" (
   least_font: u8,
 ) {
   labels = places.map(((x, y)) => label_at(3.0 * F64(x), 4.5 * F64(y)))
-  plates = plates_for(labels, F64(least_font), 0.5)
+  plates = label_plates_of(labels, F64(least_font), 0.5)
   expect plates.size == labels.size
   for index, plate in plates { expect plates[..index].all(other => are_apart(plate, other)) }
 }

@@ -12,7 +12,7 @@ const weight_color = "#ffd76e"
 pub fn draw_labels(pen: Pen, game: Cupboard, least_font: F64) {
   for gap in narrow_gaps(game.shelves) { draw_calipers(pen, gap) }
   labels = labels_of(game)
-  placed = label_plates(labels, least_font, (label, font) => width_of(pen, writing_on(label), font))
+  placed = label_plates(labels, least_font, (text, font) => width_of(pen, text, font))
   for index, label in labels { draw_label(pen, label, placed[index]) }
 
   weights = weight_plates(game, placed, least_font, (text, font) => width_of(pen, text, font))
@@ -43,10 +43,6 @@ fn draw_calipers(pen: Pen, gap: Gap) {
   line(pen, [(gap.middle(), y), (gap.middle(), y + 45.0)], "{length_color}70", 2.0)
 }
 
-fn writing_on(label: Label) -> Text {
-  if label.limit == :length(true) { "✕ {label.text}" } else { label.text }
-}
-
 fn draw_label(pen: Pen, label: Label, plate: Plate) {
   claim before write(text: written) {
     if label.limit is :length(true) { written == "✕ {label.text}" } else { written == label.text }
@@ -68,7 +64,7 @@ fn draw_label(pen: Pen, label: Label, plate: Plate) {
     }
   }
 
-  write(pen, writing_on(label), plate.x, plate.y + 1.0, plate.font, ink)
+  write(pen, label.writing(), plate.x, plate.y + 1.0, plate.font, ink)
 }
 
 // His figures follow him about, so that the player needn't look away to read them.

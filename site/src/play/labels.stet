@@ -12,6 +12,11 @@ pub type Limit = weight(share: F64) | length(is_outgrown: Bool)
 // just one side if there's a pin on the other that it mustn't hide.
 pub data Label { subject: Text, text: Text, x: F64, y: F64, limit: Limit, spreads: Side? = none }
 
+// What's drawn on it, which is crossed out once he has outgrown its opening.
+pub fn Label.writing(self) -> Text {
+  if @limit == :length(true) { "✕ {@text}" } else { @text }
+}
+
 // They're in order from the top down.
 pub fn labels_of(game: Cupboard) -> List<Label> {
   claim every i in 0..game.shelves.size {
