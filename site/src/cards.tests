@@ -1,5 +1,8 @@
 import test_tabs { css, wait }
-import ./playing { await_verdict, choose, hold_for, is_growing, length_shown, open_game }
+import ./playing {
+  await_verdict, choose, hold_for, is_growing, length_shown, open_game, set_off_avalanche,
+  time_to_finish_avalanche,
+}
 
 with test_tabs
 
@@ -137,9 +140,8 @@ test "a key that was holding the charm presses nothing, whatever comes up under 
 test "a look at the lessons just after the splash doesn't lose the verdict" {
   set_time_limit(120s)
   tab = open_game()
-  choose(tab, "Avalanche")
-  hold_for(tab, 2500ms)
-  wait(3700ms)
+  set_off_avalanche(tab)
+  wait(time_to_finish_avalanche)
   tab.click("Lessons")
   wait(2s)
   tab.click("Back to the newt")
@@ -149,10 +151,9 @@ test "a look at the lessons just after the splash doesn't lose the verdict" {
 test "a game that's interrupted near its end still gets its stars, and one verdict" {
   set_time_limit(240s)
   tab = open_game()
-  choose(tab, "Avalanche")
-  hold_for(tab, 2500ms)
+  set_off_avalanche(tab)
   has_ended = each(false, true)
-  wait(if has_ended { 3700ms } else { 2500ms })
+  wait(if has_ended { time_to_finish_avalanche } else { time_to_finish_avalanche - 1200ms })
   expect (tab.stored(:local, "report") is not none) == has_ended
 
   interruption = each("pause", "lessons", "another tab")

@@ -1,5 +1,7 @@
 import test_tabs { BrowserTab, css, wait }
-import ./playing { await_verdict, choose, grow_by, hold_for, length_shown, open_game }
+import ./playing {
+  await_verdict, choose, grow_by, hold_for, length_shown, open_game, set_off_avalanche,
+}
 
 with test_tabs
 
@@ -98,12 +100,14 @@ fn open_card(tab: BrowserTab, card: Card) {
       tab.type("Quiz number", "37")
     }
     :lost => miss_the_tank(tab)
-    :won | :won_last => {
-      choose(tab, if card == :won { "Avalanche" } else { "The Final Exam" })
-      hold_for(tab, if card == :won { 2500ms } else { 3200ms })
-      expect await_verdict(tab)[0] == "Splash!"
+    :won => set_off_avalanche(tab)
+    :won_last => {
+      choose(tab, "The Final Exam")
+      hold_for(tab, 3200ms)
     }
   }
+
+  if card is :won | :won_last { expect await_verdict(tab)[0] == "Splash!" }
 }
 
 // Whether a press of the picture or of the big button would be taken for the charm just now.

@@ -1,7 +1,7 @@
 import test_tabs { BrowserTab, css, wait }
+import ./pixels { color_at, is_orange }
 import ./playing {
-  await_verdict, choose, choose_quiz, color_at, grow_by, hold_for, is_growing, is_orange,
-  length_shown, open_game, title,
+  await_verdict, choose, choose_quiz, grow_by, hold_for, is_growing, length_shown, open_game, title,
 }
 import ./quizzes/quiz { quiz }
 import ./rules/measures { length_text }

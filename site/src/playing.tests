@@ -1,5 +1,5 @@
 // Helpers for the page's tests.
-import test_tabs { BrowserTab, TestColor, becomes_true, css, open_blank_tab, open_tab, wait }
+import test_tabs { BrowserTab, becomes_true, css, open_blank_tab, open_tab, wait }
 import ./quizzes/quiz { QuizNumber, quiz }
 
 // Few frames make a test quick, and the game plays the same.
@@ -31,15 +31,6 @@ pub fn is_growing(tab: BrowserTab) -> Bool {
   length_shown(tab) != before
 }
 
-// The color at a point in the cupboard's millimeters. A test's window is 1280 by 800 pixels, and
-// shows 1,310 mm from top to bottom, of which 135 are above the cupboard.
-pub fn color_at(tab: BrowserTab, x: F64, y: F64) -> TestColor {
-  scale = 800.0 / 1310.0
-  tab.color_at(css("#scene"), 640.0 + (x - 400.0) * scale, (y + 135.0) * scale)
-}
-
-pub fn is_orange(color: TestColor) -> Bool { color.r > 180 and color.b < 110 and color.a == 255 }
-
 pub fn choose(tab: BrowserTab, title: Str) {
   tab.click("Lessons")
   tab.click(css(".report button", showing: title))
@@ -58,27 +49,37 @@ pub fn hold_for(tab: BrowserTab, time: Duration) {
 }
 
 // The charm adds 4 mm in its first 400 ms, and then one every 25 ms.
+fn time_to_grow(millimeters: Int) -> Duration { 400ms + 25ms * (millimeters - 4) }
+
 pub fn grow_by(tab: BrowserTab, millimeters: Int, after: Duration) {
   tab.set_frame_rate(40)
   wait(after)
-  hold_for(tab, 400ms + 25ms * (millimeters - 4))
+  hold_for(tab, time_to_grow(millimeters))
   tab.set_frame_rate(10)
 }
+
+// Starts Avalanche and grows him to 18.8 cm, which earns three stars if he's then left alone.
+pub fn set_off_avalanche(tab: BrowserTab) {
+  choose(tab, "Avalanche")
+  hold_for(tab, time_to_grow(88))
+}
+
+// This long after that, the game has ended and its verdict has yet to open.
+pub const time_to_finish_avalanche = 3700ms
 
 pub fn await_verdict(tab: BrowserTab) -> List<Text> {
   expect becomes_true(40s, () => tab.count(css(".verdict")) == 1)
   tab.texts(css(".verdict :is(h2, p)"))
 }
 
-// Plays a quiz's solution with the space bar, from a fresh start. The charm adds 4 mm in its first
-// 400 ms, and then one every 25 ms.
+// Plays a quiz's solution with the space bar, from a fresh start.
 pub fn win_quiz(tab: BrowserTab, number: QuizNumber) {
   tab.set_frame_rate(40)
   tab.press("r")
   var now = 0ms, length = 100
   for cue in quiz(number).solution {
     at = Duration.from_ms((cue.at * 1000.0).round().to_int_clamped())
-    held = 400ms + 25ms * (cue.length - length - 4)
+    held = time_to_grow(cue.length - length)
     wait(at - now)
     hold_for(tab, held)
     (now, length) = (at + held, cue.length)

@@ -1,7 +1,7 @@
 import test_tabs { css, open_tab }
 import ./playing {
-  await_verdict, choose_quiz, hold_for, is_growing, length_shown, open_game, open_with, title,
-  win_quiz,
+  await_verdict, choose_quiz, hold_for, is_growing, length_shown, open_game, open_with,
+  set_off_avalanche, title, win_quiz,
 }
 
 with test_tabs
@@ -43,9 +43,7 @@ test "a lesson's stars aren't given to a quiz, though one was open before it" {
   set_time_limit(120s)
   tab = open_with(quizzes: `{"best":[[9,1]]}`)
   choose_quiz(tab, 10)
-  tab.click("Lessons")
-  tab.click(css(".report button", showing: "Avalanche"))
-  hold_for(tab, 2500ms)
+  set_off_avalanche(tab)
   _ = await_verdict(tab)
   expect tab.stored(:local, "report") == `{"best":[[9,3]]}`
   expect tab.stored(:local, "quizzes") == `{"best":[[9,1]]}`

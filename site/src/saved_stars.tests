@@ -1,5 +1,5 @@
 import test_tabs { css }
-import ./playing { await_verdict, choose, hold_for, open_game, open_with, title, win_quiz }
+import ./playing { await_verdict, open_game, open_with, set_off_avalanche, title, win_quiz }
 
 with test_tabs
 
@@ -15,8 +15,7 @@ test "a pass in the last quiz is saved apart from the lessons, and offers the re
 test "saving a game keeps the stars that another tab has only just saved" {
   set_time_limit(120s)
   tab = open_game()
-  choose(tab, "Avalanche")
-  hold_for(tab, 2500ms)
+  set_off_avalanche(tab)
   tab.store(:local, "report", `{"best":[[4,2]]}`, is_heard: false)
   _ = await_verdict(tab)
   expect tab.stored(:local, "report") == `{"best":[[4,2],[9,3]]}`

@@ -1,5 +1,8 @@
 import test_tabs { css, wait }
-import ./playing { await_verdict, choose, hold_for, is_growing, length_shown, open_game }
+import ./playing {
+  await_verdict, choose, hold_for, is_growing, length_shown, open_game, set_off_avalanche,
+  time_to_finish_avalanche,
+}
 
 with test_tabs
 
@@ -62,9 +65,8 @@ test "the charm ends a demonstration with a fresh game, so nobody can take over 
 test "restarting just after the splash keeps the stars, and no late verdict interrupts" {
   set_time_limit(120s)
   tab = open_game()
-  choose(tab, "Avalanche")
-  hold_for(tab, 2500ms)
-  wait(3700ms)
+  set_off_avalanche(tab)
+  wait(time_to_finish_avalanche)
   tab.click("Restart")
   wait(2s)
   expect tab.count(css("dialog")) == 0
