@@ -1,5 +1,4 @@
 import browser
-import ../rules/fittings { oak_strength }
 import ../rules/measures { specks, weight_text }
 import ../rules/shelf { Pivot, Shelf }
 import ./brush { Pen, box, disc, ink, line, placed, polygon, write }
@@ -16,7 +15,7 @@ pub table Wood | top: Str  | front: Str | thickness: F64 {
 
 pub fn wood_of(shelf: Shelf) -> Wood {
   if shelf.pivot is not none { return :painted }
-  if shelf.strength < oak_strength { :pine } else { :oak }
+  if shelf.is_pale() { :pine } else { :oak }
 }
 
 // `strain` is the share of its strength that's in use.

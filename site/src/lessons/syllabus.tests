@@ -58,8 +58,7 @@ test "in Pick Your Moment, he walks on from a drop that's past an iron's middle"
 // What slides follows its own board, and would go through any other that was in the way.
 test "no blue board is long enough to swing into another row" {
   for shelf in lessons[each(0..lessons.size)].start.shelves {
-    var tipped = copy shelf
-    for _ in 0..120 { tipped.bear(0, 100_000.0) }
+    tipped = shelf.fully_tipped()
     for x in 0..=800 {
       if tipped.spans(F64(x)) { expect tipped.surface_at(F64(x)).is_near(shelf.y, 199.0) }
     }

@@ -1,6 +1,5 @@
 // What the cupboard's labels say, and where they hang. The player plans by these figures.
 import ../rules/cupboard { Cupboard, total_load }
-import ../rules/fittings { oak_strength }
 import ../rules/gap { narrow_gaps }
 import ../rules/measures { short_length_text, shown_grams, specks, weight_text }
 import ../rules/space { Side, floor_y }
@@ -73,7 +72,7 @@ fn shelf_label(game: Cupboard, index: Int) -> Label? {
   shelf = game.shelves[index]
   if shelf.is_broken { return none }
   strain = game.strain_on(index)
-  if shelf.strength == oak_strength and strain < 0.75 { return tipping_label(game, index) }
+  if shelf.is_oak() and strain < 0.75 { return tipping_label(game, index) }
 
   load = shown_grams(game.load_on(index)).with_commas()
   Label {

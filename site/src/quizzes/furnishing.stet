@@ -1,7 +1,6 @@
 // The jars that are only there for show. They stand on oak, clear of all that falls in "Show me".
 import ../play/puzzle { Cue, calls_for_charm }
 import ../rules/cupboard { Cupboard }
-import ../rules/fittings { oak_strength }
 import ../rules/space { cupboard_width, row_height }
 import ./plan { Plan }
 
@@ -39,8 +38,8 @@ fn add_jar_shelves(edit plan: Plan, row: Int, passing: [F64]) {
 
 fn has_room_for_jar(start: Cupboard, x: F64, y: F64) -> Bool {
   is_on_oak = start.shelves.any(shelf => {
-    is_oak = shelf.strength == oak_strength and shelf.pivot is none
-    is_oak and shelf.y == y and shelf.left + 35.0 <= x <= shelf.right - 35.0
+    is_under = shelf.y == y and shelf.left + 35.0 <= x <= shelf.right - 35.0
+    is_under and shelf.is_oak() and shelf.pivot is none
   })
 
   is_on_oak and not start.things.any(thing => thing.body.y == y and thing.body.x.is_near(x, 100.0))

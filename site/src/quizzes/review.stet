@@ -2,7 +2,6 @@
 import ../play/events { events_between }
 import ../play/puzzle { Puzzle, calls_for_charm }
 import ../rules/cupboard { Cupboard }
-import ../rules/fittings { oak_strength }
 import ../rules/gap { narrow_gaps }
 import ../rules/space { ticks_per_second }
 import ./step { Step, route_of }
@@ -64,10 +63,9 @@ fn Notes.steps(self) -> List<Step> {
 fn would_hold_without(game: Cupboard, shelf: Int, thing: Int) -> Bool {
   (body, weight) = (game.things[thing].body, game.things[thing].weight())
   if not body.is_on(shelf) { return false }
-  var board = copy game.shelves[shelf]
+  board = game.shelves[shelf]
   leverage = game.leverage_on(shelf) - board.leverage_of(weight, body.x)
-  board.bear(game.load_on(shelf) - weight, leverage)
-  board.is_level()
+  board.would_hold(game.load_on(shelf) - weight, leverage)
 }
 
 fn has_squeezed(before: Cupboard, after: Cupboard) -> Bool {
@@ -87,6 +85,6 @@ fn has_dropped(before: Cupboard, after: Cupboard) -> Bool {
 
 fn shares_pale_board_with_jar(game: Cupboard) -> Bool {
   :shelf(index) = game.walker.body.place else return false
-  game.shelves[index].strength < oak_strength
+  game.shelves[index].is_pale()
     and game.things.any(thing => thing.kind == :jar and thing.body.is_on(index))
 }

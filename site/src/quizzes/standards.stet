@@ -4,7 +4,7 @@ import ../play/puzzle { Cue, Puzzle, calls_for_charm }
 import ../rules/cupboard { Cupboard }
 import ../rules/measures { starting_length }
 import ../rules/shelf { Shelf }
-import ../rules/space { cupboard_width, row_height, ticks_per_second }
+import ../rules/space { cupboard_width, row_height }
 import ../rules/thing { Thing }
 import ./review { review }
 
@@ -132,8 +132,7 @@ const iron_height = 86.0
 // Whether a blue board, once tipped, would reach another row, or a thing that stands there.
 fn swings_too_far(shelf: Shelf, start: Cupboard) -> Bool {
   if shelf.pivot is none { return false }
-  var tipped = copy shelf
-  for _ in 0..ticks_per_second { tipped.bear(0, 100_000.0) }
+  tipped = shelf.fully_tipped()
   for millimeters in 0..=800 {
     x = F64(millimeters)
     if not tipped.spans(x) { continue }

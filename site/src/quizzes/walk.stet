@@ -5,7 +5,7 @@ import ../rules/measures { Grams }
 import ../rules/shelf { Pivot }
 import ../rules/space { Side, cupboard_width, tick_seconds }
 import ../rules/thing { Kind, Lane }
-import ../rules/walker { ticks_to_turn, walking_speed }
+import ../rules/walker { nose_reach, ticks_to_turn, walking_speed }
 
 pub const far_wall = 800
 
@@ -44,7 +44,7 @@ pub fn Walk.arrive(edit self, x: F64, facing: Side, length: Int, seconds: F64) {
   @next = max(place + 60, shortest_oak)
   @setting_off = seconds - F64(place) / walking_speed
   if facing != @heading {
-    detour = 2.0 * max(F64(place - @back) - 0.42 * F64(length), 0.0)
+    detour = 2.0 * max(F64(place - @back) - nose_reach(length), 0.0)
     @setting_off += detour / walking_speed + F64(ticks_to_turn) * tick_seconds
   }
 }

@@ -213,7 +213,7 @@ pub fn Cupboard.are_things_at_rest(self) -> Bool {
   @things.all(thing => @is_at_rest(thing))
 }
 
-// This is written apart from `is_at_rest`, which tries the load on a copy of the shelf.
+// This is written apart from `is_at_rest` and `Shelf.would_hold`, which it checks.
 pub spec fn is_settled(game: Cupboard, thing: Thing) -> Bool {
   match thing.body.place {
     :air => false
@@ -229,7 +229,5 @@ spec fn is_overbalanced(game: Cupboard, shelf: Int) -> Bool {
 
 fn Cupboard.is_at_rest(self, thing: Thing) -> Bool {
   :shelf(index) = thing.body.place else return thing.body.has_left_cupboard()
-  var strained = copy @shelves[index]
-  strained.bear(@load_on(index), @leverage_on(index))
-  strained.is_level()
+  @shelves[index].would_hold(@load_on(index), @leverage_on(index))
 }

@@ -32,9 +32,8 @@ pub fn is_dead_end(game: Cupboard) -> Bool {
 // Whether he'd have a level board under him, if he were this long where he is now.
 fn would_bear_him(game: Cupboard, length: Length) -> Bool {
   :shelf(index) = game.walker.body.place else return false
-  var shelf = copy game.shelves[index]
+  shelf = game.shelves[index]
   load = game.load_on(index) - game.newt.weight() + weight_at(length)
   leverage = shelf.leverage_of(weight_at(length), game.walker.body.x)
-  shelf.bear(load, leverage + game.leverage_of_things(index))
-  shelf.is_level()
+  shelf.would_hold(load, leverage + game.leverage_of_things(index))
 }

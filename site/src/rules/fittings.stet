@@ -3,13 +3,11 @@ import ./body { Body, Tank }
 import ./cupboard { Cupboard }
 import ./gap { footing }
 import ./measures { Grams }
-import ./shelf { Pivot, Shelf }
+import ./shelf { Pivot, Shelf, oak_strength }
 import ./space { Side, row_height }
 import ./thing { Kind, Lane, Thing }
 import ./walker { Walker }
 
-// Even oak gives way under a full-grown newt, so he can't be stranded for good.
-pub const oak_strength: Grams = 5000
 pub const jar_grams: Grams = 100
 const jar_spacing = 68.0
 

@@ -1,6 +1,9 @@
 import ./measures { Grams, Specks, specks, specks_per_gram }
 import ./space { Side, tick_seconds }
 
+// Even oak gives way under a full-grown newt, so he can't be stranded for good.
+pub const oak_strength: Grams = 5000
+
 // Angles are in radians.
 const full_tilt = 0.5
 const tilt_per_second = 1.8
@@ -33,12 +36,27 @@ pub fn Shelf.bear(edit self, load: Specks, leverage: F64) {
     == (old @is_tipped()
       or (not @is_broken and @pivot is some(pin) and leverage > F64(pin.balances)))
 
-  if load > specks(@strength) { @is_broken = true }
-  if @is_broken { return }
-  pivot = @pivot else return
-  if @is_tipped() or leverage > F64(pivot.balances) {
+  if @would_break(load) { @is_broken = true }
+  if @is_broken or @pivot is none { return }
+  if @is_tipped() or @would_tip(leverage) {
     @tilt = min(@tilt + tilt_per_second * tick_seconds, full_tilt)
   }
+}
+
+// Whether it would be level after `bear`.
+pub fn Shelf.would_hold(self, load: Specks, leverage: F64) -> Bool {
+  @is_level() and not @would_break(load) and not @would_tip(leverage)
+}
+
+fn Shelf.would_break(self, load: Specks) -> Bool { load > specks(@strength) }
+
+fn Shelf.would_tip(self, leverage: F64) -> Bool {
+  @pivot is some(pivot) and leverage > F64(pivot.balances)
+}
+
+// The board as it ends up once it has tipped. One with no pin can't, and is as it was.
+pub fn Shelf.fully_tipped(self) -> Shelf {
+  if @pivot is none { self } else { Shelf { ..self, tilt: full_tilt } }
 }
 
 // How many grams at the dipping end would turn the board as hard as this weight does at x.
@@ -47,6 +65,10 @@ pub fn Shelf.leverage_of(self, weight: Specks, x: F64) -> F64 {
   end = if pivot.dips == :left { @left } else { @right }
   F64(weight) / F64(specks_per_gram) * (x - pivot.x) / (end - pivot.x)
 }
+
+// A blue board is oak too, under its paint.
+pub fn Shelf.is_oak(self) -> Bool { @strength == oak_strength }
+pub fn Shelf.is_pale(self) -> Bool { @strength < oak_strength }
 
 pub fn Shelf.is_tipped(self) -> Bool { @tilt > 0.0 }
 pub fn Shelf.is_swinging(self) -> Bool { 0.0 < @tilt < full_tilt }

@@ -26,3 +26,18 @@ test "a board tips once its counterweight is beaten, and stays tipped" {
   expect shelf.surface_at(300.0).is_near(254.6, 0.1)
   expect shelf.spans(375.0) and not shelf.spans(376.0)
 }
+
+test "a board would hold a load just when it's level after bearing it" {
+  var shelf = each(seesaw(), seesaw().fully_tipped(), Shelf(0.0, 300.0, 0.0, 900))
+  (load, leverage) = (specks(900) + each(0, 1), each(300.0, 300.1))
+  would_hold = shelf.would_hold(load, leverage)
+  shelf.bear(load, leverage)
+  expect would_hold == shelf.is_level()
+}
+
+test "a board that's fully tipped is as a second's overbalance would leave it" {
+  start = each(seesaw(), Shelf(0.0, 300.0, 0.0, 900))
+  var shelf = copy start
+  for _ in 0..120 { shelf.bear(0, 301.0) }
+  expect start.fully_tipped() == shelf
+}

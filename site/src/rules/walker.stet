@@ -11,6 +11,9 @@ pub const walking_speed = 135.0
 const pushing_speed = 95.0
 pub const ticks_to_turn = 40
 
+// How far the tip of his nose is ahead of his middle.
+pub fn nose_reach(length: Int) -> F64 { 0.42 * F64(length) }
+
 // When he turns, `too_heavy` is the weight that he couldn't push, or none at a wall.
 pub type Gait = walking | pushing | turning(ticks_left: Int, too_heavy: Specks?)
 
@@ -70,6 +73,7 @@ spec fn is_ahead_of(walker: Walker, newt: Newt, thing: Thing, shelves: [Shelf]) 
   is_standing and is_obstacle(walker.body, newt, thing) and walker.distance_to(thing.body.x) > 0.0
 }
 
+// This is written apart from `nose_reach`.
 spec fn is_up_against(walker: Walker, newt: Newt, thing: Thing, shelves: [Shelf]) -> Bool {
   is_ahead_of(walker, newt, thing, shelves)
     and walker.distance_to_edge(thing) <= 0.42 * F64(newt.length)
@@ -141,10 +145,10 @@ fn Walker.row_ahead(self, newt: Newt, things: [Thing], shelves: [Shelf]) -> Row 
     if is_up_against(self, newt, things[i], shelves) { result.members.has(i) }
   }
 
-  var row = Row {}, reach = 0.42 * F64(newt.length)
+  var row = Row {}, reach = nose_reach(newt.length)
   obstacles = @obstacles(newt, things, shelves)
   for at, index in obstacles {
-    invariant row.members == obstacles[..at] and reach >= 0.42 * F64(newt.length)
+    invariant row.members == obstacles[..at] and reach >= nose_reach(newt.length)
 
     thing = things[index]
     if @distance_to_edge(thing) > reach { break }
