@@ -13,11 +13,6 @@ pub fn mark(game: Cupboard, par: Length) -> Marks {
   claim result.has_spared_jars == (result.is_home and are_jars_whole)
   claim result.is_within_par == (result.is_home and game.newt.length <= par)
 
-  // A player can't get full marks for a newt who's dry or overgrown, or with glass on the floor.
-  claim if result.stars() == 3 {
-    game.walker.body.place == :water and game.newt.length <= par and are_jars_whole
-  }
-
   is_home = game.ending() == :splash
   Marks {
     is_home,

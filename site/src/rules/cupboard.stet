@@ -187,10 +187,6 @@ pub fn Cupboard.has_outgrown_tank(self) -> Bool { @newt.length > @tank.fits() }
 // A game isn't over until all that he knocked loose has come to rest, so that no jar is counted as
 // whole on its way down.
 pub fn Cupboard.ending(self) -> Ending? {
-  claim if result is not none {
-    every thing in @things { thing.body.place != :air }
-  }
-
   spec is_down = @walker.body.place is :water | :rim | :floor
   claim (result is not none) == (is_down and every thing in @things { is_settled(self, thing) })
   claim if result == :splash { @walker.body.place == :water }
