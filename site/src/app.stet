@@ -1,7 +1,7 @@
 import ./blackboard { Blackboard }
 import ./cards { Report, Verdict }
 import ./charm { CharmButton }
-import ./frames
+import ./frames  // Its task runs the game.
 import ./gauges { Gauges }
 import ./play/attempt { Attempt }
 import ./session
