@@ -1,7 +1,18 @@
 import test_tabs { css, wait }
-import ./playing { choose, hold_for, open_game }
+import ./playing { await_verdict, choose, hold_for, open_game, title }
 
 with test_tabs
+
+test "the first lesson is won as README.md shows" {
+  set_time_limit(120s)
+  tab = open_game()
+  expect title(tab) == "1. A Weak Spot"
+  hold_for(tab, 1500ms)
+  expect await_verdict(tab)[..2] == ["Splash!", "He's home, at 14.8 cm and 325 g."]
+  expect tab.count(css(".earned")) == 3
+  tab.click("Next lesson")
+  expect title(tab) == "2. Twice the Length"
+}
 
 test "the page says that he's stuck, until the game is restarted" {
   set_time_limit(120s)

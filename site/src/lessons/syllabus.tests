@@ -31,6 +31,13 @@ test "never letting go ends the game, and never wins it" {
   expect game.ending() == :wedged or game.ending() == :missed
 }
 
+test "in A Weak Spot, any length from 14.5 to 17 cm earns three stars, whenever he's grown" {
+  (lesson, at) = (first_term.weak_spot(), F64(each(0..12)))
+  for length in 145..=170 {
+    expect mark(lesson.played([Cue { at, length }], 60), lesson.par).stars() == 3
+  }
+}
+
 test "in Soft Landing, pushing the jar first breaks it" {
   expect second_term.soft_landing().played([Cue { at: 0.0, length: 155 }], 60).jars().broken == 1
 }
