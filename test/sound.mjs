@@ -5,42 +5,7 @@ import assert from "node:assert/strict";
 import { test } from "node:test";
 import { setTimeout as sleep } from "node:timers/promises";
 import { desktop, phone, with_game } from "./support/chromium.mjs";
-
-const flags = ["--autoplay-policy=document-user-activation-required"];
-
-// Puts a meter between the page and the speaker, and counts the sounds that are started while the
-// speaker is stopped, since those have to wait for it.
-function spy() {
-  window.heard = { peak: 0, saved_up: 0 };
-  window.AudioContext = class extends AudioContext {
-    #meter = new AnalyserNode(this, { fftSize: 32768 });
-
-    constructor(...options) {
-      super(...options);
-      window.speaker = this;
-      this.#meter.connect(super.destination);
-      const samples = new Float32Array(this.#meter.fftSize);
-      let measured_until = 0;
-      setInterval(() => {
-        const now = this.currentTime;
-        const fresh = Math.floor((now - measured_until) * this.sampleRate);
-        measured_until = now;
-        this.#meter.getFloatTimeDomainData(samples);
-        for (const sample of samples.subarray(Math.max(samples.length - fresh, 0))) {
-          heard.peak = Math.max(heard.peak, Math.abs(sample));
-        }
-      }, 20);
-    }
-
-    get destination() { return this.#meter; }
-  };
-
-  const start = AudioScheduledSourceNode.prototype.start;
-  AudioScheduledSourceNode.prototype.start = function (...times) {
-    if (this.context.state !== "running") heard.saved_up += 1;
-    start.apply(this, times);
-  };
-}
+import { flags, spy } from "./support/meter.mjs";
 
 async function peak_over(tab, milliseconds) {
   await tab.run(() => heard.peak = 0);
@@ -70,27 +35,6 @@ test("a first hold of Space is heard while it lasts", () =>
   with_game({ screen: desktop, flags, spy }, async tab => {
     await tab.key_down(" ");
     expect_usual(await peak_over(tab, 3000));
-  }));
-
-// Holds Space for 3 s from a fresh start, and returns the peak until a second after the verdict.
-async function peak_of_a_game(tab) {
-  await tab.run(() => heard.peak = 0);
-  await tab.press("r");
-  await tab.key_down(" ");
-  await sleep(3000);
-  await tab.key_up(" ");
-  await tab.until(() => document.querySelector(".verdict h2")?.textContent === "Splash!");
-  await sleep(1000);
-  return tab.run(() => heard.peak);
-}
-
-test("a muted game is silent to the end of its fanfare, and is heard once it's unmuted", () =>
-  with_game({ screen: desktop, flags, spy }, async tab => {
-    await tab.press("m");
-    assert.equal(await peak_of_a_game(tab), 0);
-    await tab.press("m");
-    const peak = await peak_of_a_game(tab);
-    assert.ok(peak > 0.1, `the peak was ${peak}`);
   }));
 
 // He grows, cracks boards and lands in this hold, which the verdict ends before the finger lifts.
